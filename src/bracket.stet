@@ -1,0 +1,64 @@
+// Finds the two floats that the true result of an operation lies between.
+
+must not panic
+
+// `below` and `above` are the same if a float holds the true result, or if the nearest float isn't
+// finite. `position` says where the true result is, from 0 at `below` to 1 at `above`.
+pub data Bracket { below: F64, above: F64, position: F64 }
+
+pub fn exactly(value: F64) -> Bracket { Bracket { below: value, above: value, position: 0.0 } }
+
+// The true result is `nearest + error * 2^scale`. The scale is separate because the error of a tiny
+// result is itself too small for a float, and would be mistaken for no error at all.
+pub fn around(nearest: F64, error: F64, scale: Int) -> Bracket {
+  require -5000 <= scale <= 5000
+
+  if error == 0.0 { return exactly(nearest) }
+
+  neighbor = nearest.nextafter(F64.infinity().copysign(error))
+  share = error / (neighbor - nearest).ldexp(-scale)
+  if error > 0.0 {
+    Bracket { below: nearest, above: neighbor, position: share }
+  } else {
+    Bracket { below: neighbor, above: nearest, position: 1.0 - share }
+  }
+}
+
+pub fn sum(a: F64, b: F64) -> Bracket {
+  nearest = a + b
+  if not nearest.is_finite() { return exactly(nearest) }
+
+  // This is Dekker's Fast2Sum. Knuth's TwoSum needs no order, but can overflow on the way.
+  error = if a.abs() >= b.abs() { b - (nearest - a) } else { a - (nearest - b) }
+  around(nearest, error, 0)
+}
+
+pub fn product(a: F64, b: F64) -> Bracket {
+  nearest = a * b
+  if not nearest.is_finite() { return exactly(nearest) }
+
+  (a_fraction, a_exponent) = a.frexp()
+  (b_fraction, b_exponent) = b.frexp()
+  scale = a_exponent + b_exponent
+  around(nearest, a_fraction.mul_add(b_fraction, -nearest.ldexp(-scale)), scale)
+}
+
+pub fn quotient(a: F64, b: F64) -> Bracket {
+  nearest = a / b
+  if not nearest.is_finite() or not b.is_finite() { return exactly(nearest) }
+
+  (a_fraction, a_exponent) = a.frexp()
+  (b_fraction, b_exponent) = b.frexp()
+  scale = a_exponent - b_exponent
+  remainder = b_fraction.mul_add(-nearest.ldexp(-scale), a_fraction)
+  around(nearest, remainder / b_fraction, scale)
+}
+
+pub fn square_root(a: F64) -> Bracket {
+  nearest = a.sqrt()
+  if not nearest.is_finite() or nearest == 0.0 { return exactly(nearest) }
+
+  (root, scale) = nearest.frexp()
+  remainder = root.mul_add(-root, a.ldexp(-2 * scale))
+  around(nearest, remainder / (2.0 * root), scale)
+}
