@@ -1,0 +1,96 @@
+import doubt { Number, RandomBits, Seeded, exact }
+import random
+import ./fractions { Fraction, edge_floats, random_float }
+
+with RandomBits = Seeded(1)
+
+type FixedBits { bits: u64 }
+
+FixedBits is RandomBits {
+  fn next(self) -> u64 { @bits }
+}
+
+// Checks a result whose operands were exact, where `nearest` is what plain floats give.
+fn check_rounding(found: Number, truth: Fraction, nearest: F64) {
+  if not nearest.is_finite() or truth.compare(nearest) == 0 {
+    expect found.copies.all(x => x.bits() == nearest.bits())
+    expect found.is_exact == nearest.is_finite()
+    return
+  }
+
+  neighbor = nearest.nextafter(F64(truth.compare(nearest)) * F64.infinity())
+  expect found.copies.all(x => x == nearest or x == neighbor)
+  expect found.copies.has(nearest) and found.copies.has(neighbor) and not found.is_exact
+}
+
+fn check_operations(a: F64, b: F64) {
+  (x, y) = (Fraction.of(a), Fraction.of(b))
+  check_rounding(exact(a).plus(exact(b)), x.plus(y), a + b)
+  check_rounding(exact(a).minus(exact(b)), x.minus(y), a - b)
+  check_rounding(exact(a).times(exact(b)), x.times(y), a * b)
+  if b != 0.0 { check_rounding(exact(a).over(exact(b)), x.over(y), a / b) }
+}
+
+test "an exact result is left alone, and any other is rounded both ways" (seed: u64, bits: u64) {
+  var rng = random.new(seed)
+  with RandomBits = FixedBits { bits } {
+    for _ in 0..20 {
+      check_operations(random_float(edit rng), random_float(edit rng))
+    }
+  }
+}
+
+test "the same holds at the edges of the floats" {
+  for a in edge_floats() {
+    for b in edge_floats() { check_operations(a, b) }
+  }
+}
+
+test "a rounding shows however the coins fall" {
+  with RandomBits = FixedBits { bits: u64(each(0..64)) } { check_operations(1.0, 1e-30) }
+}
+
+test "a square root is exact only for a square" {
+  expect exact(2.25).sqrt().copies == [1.5; 8] and exact(2.25).sqrt().is_exact
+  root = exact(2).sqrt()
+  expect root.copies.min() == 1.414213562373095 and root.copies.max() == 1.4142135623730951
+  expect not root.is_exact
+}
+
+test "an exact step leaves each copy of a rounded number unperturbed" {
+  third = exact(1).over(exact(3))
+  doubled = third.negated().times(exact(2))
+  expect doubled.copies[..] == third.copies.map(x => -2.0 * x) and not doubled.is_exact
+  expect doubled.abs().copies[..] == third.copies.map(x => 2.0 * x)
+}
+
+test "zero times or over a rounded number is exactly zero" {
+  third = exact(1).over(exact(3))
+  expect third.times(exact(0)).is_exact and exact(0).times(third).is_exact
+  expect exact(0).over(third).is_exact
+  expect not exact(0).times(exact(F64.infinity())).is_exact
+}
+
+fn harmonic_sum(seed: i128) -> Number {
+  var total = exact(0)
+  with RandomBits = Seeded(seed) {
+    for n in 1..100 { total = total.plus(exact(1).over(exact(F64(n)))) }
+  }
+
+  total
+}
+
+test "the same bits give the same copies" (seed: u64) {
+  expect harmonic_sum(seed).copies == harmonic_sum(seed).copies
+}
+
+test "other bits give other copies" { expect harmonic_sum(1).copies != harmonic_sum(2).copies }
+
+test "six copies are tossed, and two are right on average" {
+  var ups = [0; 8]
+  for _ in 0..4000 {
+    for index, x in exact(1).plus(exact(F64.epsilon() / 4.0)).copies { ups[index] += Int(x > 1.0) }
+  }
+
+  expect ups[..6].all(count => 1880 < count < 2120) and ups[6..].all(count => 900 < count < 1100)
+}
