@@ -3,11 +3,12 @@
 
 pub module
 
-must not panic
+must only panic explicitly
 
 import random
 import ./src/arithmetic
 import ./src/copies { Copies, Rounded, copy_count }
+import ./src/digits { Extent }
 
 // The caller's source of randomness. Each operation that may round draws once, whatever its
 // operands are, so a change in one value doesn't shift the bits that later operations get.
@@ -33,6 +34,40 @@ pub type Number {
 // Takes a float at its binary value, as if it had no error.
 pub fn exact(value: F64) -> Number {
   Number { copies: [value; copy_count], is_exact: value.is_finite() }
+}
+
+// Returns the best estimate as a plain float, which is halfway between the extreme copies.
+pub fn Number.value(self) -> F64 { Extent.of(@copies).middle() }
+
+// Estimates how many significant digits are right. That's 17 for an exact number, and from 0 to 15
+// for any other.
+pub fn Number.digits(self) -> Int {
+  claim if @is_exact { result == 17 } else { 0 <= result <= 15 }
+
+  if @is_exact { digits.exact_digits } else { Extent.of(@copies).agreed_digits() }
+}
+
+// Whether rounding has left no digit to trust. A zero that came from rounded numbers is noise, but
+// an infinity or a NaN that every copy has isn't.
+pub fn Number.is_noise(self) -> Bool {
+  first = @copies[0]
+  @digits() == 0 and (first.is_finite() or @copies.any(x => x.bits() != first.bits()))
+}
+
+// A Number prints only the digits that appear trustworthy, or "noise" if there are none.
+pub Number is Shown {
+  fn text(self) -> Text {
+    if @is_exact { return digits.write_exact(@value()) }
+
+    count = @digits()
+    if count > 0 {
+      digits.write(@value(), count)
+    } else if @is_noise() {
+      "noise"
+    } else {
+      "{@value()}"
+    }
+  }
 }
 
 pub fn Number.plus(self, other: Number) -> Number uses RandomBits {

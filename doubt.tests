@@ -1,0 +1,93 @@
+// These tests set the copies by hand. Those in tests/ use the package as a caller would.
+import big { Integer }
+import random
+import ./tests/fractions { Fraction, random_float }
+
+fn between(low: F64, high: F64) -> Number {
+  var number = exact(low)
+  number.copies[5] = high
+  number.is_exact = false
+  number
+}
+
+fn shown(low: F64, high: F64) -> Text { "{between(low, high)}" }
+
+test shown {
+  3.14159, 3.14161                 => "3.1416"
+  -3.14161, -3.14159               => "-3.1416"
+  0.99999, 1.00001                 => "1.000"
+  9.9991, 9.9999                   => "10.00"
+  99.93, 99.99                     => "100"
+  999.1, 999.9                     => "1.00e3"
+  123400.0, 123500.0               => "1.23e5"
+  0.000001234, 0.000001235         => "0.00000123"
+  1.234e-7, 1.235e-7               => "1.23e-7"
+  5.0, 5.4                         => "5"
+  0.5, 0.5                         => "0.500000000000000"
+  3e-320, 3e-320                   => "3.00e-320"
+  1.7e308, 1.79e308                => "2e308"
+  5.0, 6.0                         => "noise"
+  -1e-20, 1e-20                    => "noise"
+  -1.7e308, 1.7e308                => "noise"
+  0.0, 0.0                         => "noise"
+  1.0, F64.nan()                   => "noise"
+  F64.max_value(), F64.infinity()  => "noise"
+  -F64.infinity(), F64.infinity()  => "noise"
+  -F64.infinity(), -F64.infinity() => "-Infinity"
+  F64.nan(), F64.nan()             => "NaN"
+}
+
+fn shown_exact(value: F64) -> Text { "{exact(value)}" }
+
+test shown_exact {
+  0.0                    => "0"
+  1000.0                 => "1000"
+  -0.375                 => "-0.375"
+  1e-7                   => "1e-7"
+  9007199254740992.0     => "9007199254740992"
+  -1152921504606846976.0 => "-1.152921504606847e18"
+  1e22                   => "1e22"
+  F64.infinity()         => "Infinity"
+}
+
+test "an exact number reads back as itself" (seed: u64) {
+  var rng = random.new(seed)
+  x = random_float(edit rng)
+  expect "{exact(x)}".to_float() == x and exact(x).value() == x
+  expect exact(x).digits() == 17 and not exact(x).is_noise()
+}
+
+// Returns the value of a printed number, the worth of its last digit, and its count of digits.
+fn read_printed(text: Str) -> (Fraction, Fraction, Int) {
+  (mantissa, power) = text.cut('e')
+  (whole, places) = mantissa.cut('.')
+  figures = "{whole}{places else ""}".to_int() else panic("not a number")
+  exponent = (power?.to_int() else 0) - (places?.size else 0)
+  ten = Integer.from_int(10)
+  unit = Fraction { numerator: ten.pow(max(exponent, 0)), denominator: ten.pow(max(-exponent, 0)) }
+  (Fraction.of(F64(figures)).times(unit), unit, "{figures.abs()}".size)
+}
+
+test "every copy is within one unit of the last digit that's printed" (seed: u64) {
+  var rng = random.new(seed)
+  for _ in 0..50 {
+    // The bound is tightest just under a power of ten.
+    near_power = F64.from_decimal(10_000 - rng.below(30), rng.between(-327, 304))
+    low = if rng.chance(0.5) { near_power } else { random_float(edit rng) }
+    width = F64.from_decimal(rng.between(-110, 110), rng.between(-18, -2))
+    number = between(low, low + low * width)
+    if number.digits() == 0 { continue }
+
+    (value, unit, count) = read_printed("{number}")
+    expect count == number.digits()
+    for x in number.copies {
+      expect value.minus(unit).compare(x) <= 0 and value.plus(unit).compare(x) >= 0
+    }
+  }
+}
+
+test "copies that differ by less than a part in 10^n keep n digits" {
+  count = each(1..=15)
+  expect between(7.0, 7.0 + F64.from_decimal(5, -count)).digits() == count
+  expect between(7.0, 7.0 + F64.from_decimal(8, -count)).digits() == count - 1
+}

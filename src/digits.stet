@@ -1,0 +1,72 @@
+// Counts the digits on which copies agree, and writes a float with just that many.
+
+must only panic explicitly
+
+import printf
+import ./copies { Copies }
+
+// A float always has 15 good digits, and never needs more than 17.
+pub const max_rounded_digits = 15
+pub const exact_digits = 17
+
+pub type Digits = Int where 0 <= it <= exact_digits
+
+const smallest_float = F64.from_bits(1)
+
+// The lowest and highest copies. Both are NaN if any copy is.
+pub data Extent { low: F64, high: F64 }
+
+pub fn Extent.of(copies: Copies) -> Extent {
+  var low = copies[0], high = copies[0]
+  for x in copies { (low, high) = (min(low, x), max(high, x)) }
+  Extent { low, high }
+}
+
+pub fn Extent.middle(self) -> F64 {
+  if @low == @high { @low } else { @low / 2.0 + @high / 2.0 }
+}
+
+// Returns the largest n for which the copies span no more than one part in 10^n of their size.
+pub fn Extent.agreed_digits(self) -> Digits {
+  claim result <= max_rounded_digits
+
+  // This is negative if the copies differ in sign.
+  size = max(@low, -@high)
+
+  // One more step between floats allows for the rounding of the middle, and keeps copies that
+  // happen to be equal from claiming more digits than a float has.
+  var span = @high - @low + size.abs() * F64.epsilon() + smallest_float
+  for count in 0..max_rounded_digits {
+    span *= 10.0
+    if not (span <= size) { return count }
+  }
+
+  max_rounded_digits
+}
+
+// Writes a finite float with `count` significant digits. It uses an exponent sooner than pad a
+// large number with zeros, which would look like digits.
+pub fn write(value: F64, count: Digits) -> Text {
+  require count >= 1
+
+  scientific = printf.format_double(value, 'e', count - 1)
+  (mantissa, power) = scientific.cut('e')
+  exponent = power?.to_int() else panic("a finite float is written with an exponent")
+  if -7 < exponent < count {
+    printf.format_double(value, 'f', count - 1 - exponent)
+  } else {
+    "{mantissa}e{exponent}"
+  }
+}
+
+// Writes a finite float with the fewest digits that read back as it.
+pub fn write_exact(value: F64) -> Text {
+  if value.abs() <= F64(1 << 53) { return "{value}" }
+
+  // Beyond 2^53, the zeros that plain text would end in may not be the float's own.
+  (whole, power) = value.abs().decimal_digits() else panic("a finite float has digits")
+  figures = "{whole}"
+  sign = if value < 0.0 { "-" } else { "" }
+  rest = if figures.size > 1 { ".{figures.last_bytes(figures.size - 1)}" } else { "" }
+  "{sign}{figures.first_bytes(1)}{rest}e{power + figures.size - 1}"
+}
