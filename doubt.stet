@@ -1,5 +1,7 @@
 // Numbers that doubt their digits. A Number is eight copies of a float, which each operation rounds
 // up or down at random. The digits on which they agree estimate how many of its digits are right.
+//
+// An operation that can cause trouble takes a label, such as "discriminant", for its warnings.
 
 pub module
 
@@ -7,8 +9,15 @@ must only panic explicitly
 
 import random
 import ./src/arithmetic
-import ./src/copies { Copies, Rounded, copy_count }
+import ./src/copies { Rounded, copy_count }
 import ./src/digits { Extent }
+import ./src/warnings { Warnings }
+
+pub type Trouble = warnings.Trouble
+pub type Warning = warnings.Warning
+
+// A cancellation that loses this many digits at once is severe.
+const severe_loss = 4
 
 // The caller's source of randomness. Each operation that may round draws once, whatever its
 // operands are, so a change in one value doesn't shift the bits that later operations get.
@@ -29,11 +38,12 @@ pub type Number {
   pub readonly copies: [F64; 8],
   // Whether the value is finite, and no rounding has had a part in it.
   pub readonly is_exact: Bool,
+  history: Warnings,
 }
 
 // Takes a float at its binary value, as if it had no error.
 pub fn exact(value: F64) -> Number {
-  Number { copies: [value; copy_count], is_exact: value.is_finite() }
+  Number { copies: [value; copy_count], is_exact: value.is_finite(), history: Warnings.empty() }
 }
 
 // Returns the best estimate as a plain float, which is halfway between the extreme copies.
@@ -54,54 +64,129 @@ pub fn Number.is_noise(self) -> Bool {
   @digits() == 0 and (first.is_finite() or @copies.any(x => x.bits() != first.bits()))
 }
 
+// Lists the trouble in this number's history. A repeat with the same label is listed once.
+pub fn Number.warnings(self) -> List<Warning> { @history.list() }
+
 // A Number prints only the digits that appear trustworthy, or "noise" if there are none.
 pub Number is Shown {
   fn text(self) -> Text {
     if @is_exact { return digits.write_exact(@value()) }
+    if @is_noise() { return "noise" }
 
     count = @digits()
-    if count > 0 {
-      digits.write(@value(), count)
-    } else if @is_noise() {
-      "noise"
-    } else {
-      "{@value()}"
-    }
+    if count > 0 { digits.write(@value(), count) } else { "{@value()}" }
   }
 }
 
-pub fn Number.plus(self, other: Number) -> Number uses RandomBits {
-  derive(self, other, arithmetic.sum(@copies, other.copies, RandomBits.next()))
+// Returns the number's text with its warnings, as in "7.45 (severe cancellation in discriminant)".
+pub fn Number.report(self) -> Text { @history.appended_to("{self}") }
+
+pub fn Number.plus(self, other: Number, label: Str = "") -> Number uses RandomBits {
+  claim result.inherits(@history) and result.inherits(other.history)
+
+  var sum = derive(self, other, arithmetic.sum(@copies, other.copies, RandomBits.next()), label)
+  if is_severe_cancellation(self, other, sum) { sum.history.add(:cancellation, label) }
+  sum
 }
 
-pub fn Number.minus(self, other: Number) -> Number uses RandomBits { @plus(other.negated()) }
+pub fn Number.minus(self, other: Number, label: Str = "") -> Number uses RandomBits {
+  claim result.inherits(@history) and result.inherits(other.history)
 
-pub fn Number.times(self, other: Number) -> Number uses RandomBits {
+  @plus(other.negated(), label)
+}
+
+pub fn Number.times(self, other: Number, label: Str = "") -> Number uses RandomBits {
+  claim result.inherits(@history) and result.inherits(other.history)
+
   rounded = arithmetic.product(@copies, other.copies, RandomBits.next())
-  var product = derive(self, other, rounded)
+  var product = derive(self, other, rounded, label)
+  if @is_noise() and other.is_noise() { product.history.add(:product_of_noise, label) }
 
   // Zero times a number is zero, however doubtful that number is.
   if @is_exact_zero() or other.is_exact_zero() { product.is_exact = rounded.is_exact }
   product
 }
 
-pub fn Number.over(self, divisor: Number) -> Number uses RandomBits {
+pub fn Number.over(self, divisor: Number, label: Str = "") -> Number uses RandomBits {
+  claim result.inherits(@history) and result.inherits(divisor.history)
+  claim if divisor.is_noise() {
+    result.history.has(Warning { trouble: :division_by_noise, label })
+  }
+
   rounded = arithmetic.quotient(@copies, divisor.copies, RandomBits.next())
-  var quotient = derive(self, divisor, rounded)
-  if @is_exact_zero() { quotient.is_exact = rounded.is_exact }
+  var quotient = derive(self, divisor, rounded, label)
+  if divisor.is_noise() {
+    quotient.history.add(:division_by_noise, label)
+  } else if @is_exact_zero() {
+    quotient.is_exact = rounded.is_exact
+  }
+
   quotient
 }
 
-pub fn Number.sqrt(self) -> Number uses RandomBits {
-  derive(self, self, arithmetic.square_root(@copies, RandomBits.next()))
+pub fn Number.sqrt(self, label: Str = "") -> Number uses RandomBits {
+  claim result.inherits(@history)
+
+  var root = derive(self, self, arithmetic.square_root(@copies, RandomBits.next()), label)
+  if @is_noise() { root.history.add(:function_of_noise, label) }
+  root
 }
 
-pub fn Number.negated(self) -> Number { Number { ..self, copies: copies.map(@copies, x => -x) } }
+pub fn Number.negated(self) -> Number {
+  claim result.inherits(@history)
 
-pub fn Number.abs(self) -> Number { Number { ..self, copies: copies.map(@copies, x => x.abs()) } }
+  Number { ..self, copies: copies.map(@copies, x => -x) }
+}
+
+pub fn Number.abs(self) -> Number {
+  claim result.inherits(@history)
+
+  Number { ..self, copies: copies.map(@copies, x => x.abs()) }
+}
 
 fn Number.is_exact_zero(self) -> Bool { @is_exact and @copies[0] == 0.0 }
 
-fn derive(a: Number, b: Number, rounded: Rounded) -> Number {
-  Number { copies: rounded.copies, is_exact: a.is_exact and b.is_exact and rounded.is_exact }
+spec fn Number.inherits(self, source: Warnings) -> Bool {
+  every warning: Warning {
+    if source.has(warning) { @history.has(warning) }
+  }
+}
+
+// Makes the result of an operation on a and b, with their warnings and those that any operation can
+// cause.
+fn derive(a: Number, b: Number, rounded: Rounded, label: Str) -> Number {
+  claim result.inherits(a.history) and result.inherits(b.history)
+
+  var history = a.history.union(b.history)
+  if rounded.underflowed { history.add(:underflow, label) }
+  if not rounded.is_finite {
+    for index, x in rounded.copies {
+      if range_trouble(a.copies[index], b.copies[index], x) is some(trouble) {
+        history.add(trouble, label)
+      }
+    }
+  }
+
+  Number {
+    copies: rounded.copies,
+    is_exact: a.is_exact and b.is_exact and rounded.is_exact,
+    history,
+  }
+}
+
+// Only the operation that makes an infinity or a NaN is blamed, and not those that pass it on.
+fn range_trouble(a: F64, b: F64, outcome: F64) -> Trouble? {
+  if outcome.is_nan() {
+    return if a.is_nan() or b.is_nan() { none } else { :undefined }
+  }
+
+  if outcome.is_finite() or not a.is_finite() or not b.is_finite() { return none }
+  if a == 0.0 or b == 0.0 { :division_by_zero } else { :overflow }
+}
+
+fn is_severe_cancellation(a: Number, b: Number, sum: Number) -> Bool {
+  if not arithmetic.loses_leading_digit(a.copies, sum.copies) { return false }
+
+  before = min(a.digits(), b.digits())
+  before > 0 and sum.digits() <= max(before - severe_loss, 0)
 }

@@ -16,8 +16,12 @@ const weight_bits = 29  // The two weighted copies share the 58 bits that the co
 pub type Copies = [F64; copy_count]
 pub type Index = Int where 0 <= it < copy_count
 
-// `is_exact` says that no copy had to be rounded.
-pub data Rounded { copies: Copies, is_exact: Bool }
+pub data Rounded {
+  copies: Copies,
+  is_exact: Bool,     // Every copy is finite, and none had to be rounded.
+  is_finite: Bool,    // Every copy is finite.
+  underflowed: Bool,  // Some copy was rounded where floats are too small to have all their digits.
+}
 
 // Returns one bit for each tossed copy. They're never all the same, which would hide the rounding.
 fn coins(bits: u64) -> u64 {
@@ -37,7 +41,7 @@ fn rounds_up(bits: u64, index: Index, position: F64) -> Bool {
 
 // Rounds each copy to one end of its bracket.
 pub fn round(bits: u64, bracket_of: pure fn(Index) -> Bracket) -> Rounded {
-  var copies = [0.0; copy_count], is_exact = true
+  var copies = [0.0; copy_count], is_exact = true, is_finite = true, underflowed = false
   for index in 0..copy_count {
     bracket = bracket_of(index)
     copies[index] = if rounds_up(bits, index, bracket.position) {
@@ -46,10 +50,14 @@ pub fn round(bits: u64, bracket_of: pure fn(Index) -> Bracket) -> Rounded {
       bracket.below
     }
 
-    is_exact = is_exact and bracket.below == bracket.above and bracket.below.is_finite()
+    is_finite = is_finite and copies[index].is_finite()
+    if bracket.below < bracket.above {
+      is_exact = false
+      underflowed = underflowed or copies[index].abs() < F64.smallest_normal()
+    }
   }
 
-  Rounded { copies, is_exact }
+  Rounded { copies, is_exact: is_exact and is_finite, is_finite, underflowed }
 }
 
 pub fn map(copies: Copies, change: pure fn(F64) -> F64) -> Copies {

@@ -1,0 +1,100 @@
+import doubt { Number, RandomBits, Seeded, Trouble, Warning, exact }
+
+with RandomBits = Seeded(1)
+
+fn third() -> Number { exact(1).over(exact(3)) }
+
+// Its copies are 0 and 2^-52.
+fn noise() -> Number { exact(1).plus(exact(1e-30)).minus(exact(1), "setup") }
+
+fn troubles(number: Number) -> List<Trouble> {
+  number.warnings().filter(warning => warning.label != "setup").map(warning => warning.trouble)
+}
+
+test "ordinary rounding has no warnings" {
+  number = third().plus(exact(2)).times(third()).sqrt().minus(third()).over(exact(7))
+  expect number.warnings().is_empty() and number.report() == "{number}"
+}
+
+test "a cancellation is severe if it loses four digits" {
+  expect troubles(third().minus(exact(0.333))) == []
+  expect troubles(third().minus(exact(0.33333))) == [:cancellation]
+  expect troubles(exact(-0.33333).plus(third())) == [:cancellation]
+
+  lost = each(1..=15)
+  near = third().minus(exact(1.0 / 3.0 - F64.from_decimal(2, -lost)))
+  expect near.warnings().is_empty() == (near.digits() > 11)
+}
+
+test "a cancellation is severe if it loses the last few digits" {
+  rough = third().minus(exact(1.0 / 3.0 - 3e-14), "setup")
+  expect rough.digits() == 2
+  expect troubles(rough.minus(exact(3e-14))) == [:cancellation]
+}
+
+test "exact numbers cancel without a loss" {
+  difference = exact(1.0 + F64.epsilon()).minus(exact(1))
+  expect difference.is_exact and difference.warnings().is_empty()
+}
+
+test "noise is reported where it's a divisor, both factors or under a root" {
+  expect noise().is_noise()
+  expect troubles(exact(1).over(noise().plus(exact(1e-20)))) == [:division_by_noise]
+  expect troubles(exact(1).over(noise())) == [:division_by_zero, :division_by_noise]
+  expect troubles(noise().times(noise())) == [:product_of_noise]
+  expect troubles(noise().sqrt()) == [:function_of_noise]
+  expect troubles(noise().over(third()).times(third()).plus(third())) == []
+}
+
+test "zero over noise isn't exact" {
+  expect not exact(0).over(noise().plus(exact(1e-20))).is_exact
+}
+
+test "leaving the range of the floats is reported" {
+  infinity = exact(F64.infinity())
+  expect troubles(exact(1e200).times(exact(1e200))) == [:overflow]
+  expect troubles(exact(F64.max_value()).plus(exact(1))) == [:overflow]
+  expect troubles(exact(1e-200).times(exact(1e-200))) == [:underflow]
+  expect troubles(exact(1).over(exact(0))) == [:division_by_zero]
+  expect troubles(exact(0).over(exact(0))) == [:undefined]
+  expect troubles(exact(-1).sqrt()) == [:undefined]
+  expect troubles(infinity.minus(infinity)) == [:undefined]
+}
+
+test "an exact tiny result, or passing on an infinity or a NaN, isn't trouble" {
+  expect troubles(exact(F64.smallest_normal()).over(exact(4))) == []
+  expect troubles(exact(F64.infinity()).plus(exact(1))) == []
+  expect troubles(exact(1).over(exact(F64.infinity()))) == []
+  expect troubles(exact(F64.nan()).times(exact(2))) == []
+}
+
+test "a report has each warning once, with its label" {
+  gap = third().minus(exact(0.333333333333), "gap")
+  expect gap.plus(gap).report() == "6.67e-13 (severe cancellation in gap)"
+  expect gap.over(exact(0)).report() == "Infinity (severe cancellation in gap; division by zero)"
+}
+
+type Slot = Int where 0 <= it < 4
+type Operation = plus | minus | times | over | sqrt | negated | abs | spoil
+
+data Step { operation: Operation, left: Slot, right: Slot, target: Slot }
+
+test "a result has its operands' warnings, and otherwise only its own" (steps: List<Step>) {
+  var slots = [exact(0), third(), noise(), exact(1e200)]
+  for index, step in steps {
+    (a, b, label) = (slots[step.left], slots[step.right], "step {index}")
+    (found, sources) = match step.operation {
+      :plus => (a.plus(b, label), a.warnings() + b.warnings())
+      :minus => (a.minus(b, label), a.warnings() + b.warnings())
+      :times => (a.times(b, label), a.warnings() + b.warnings())
+      :over => (a.over(b, label), a.warnings() + b.warnings())
+      :sqrt => (a.sqrt(label), a.warnings())
+      :negated => (a.negated(), a.warnings())
+      :abs => (a.abs(), a.warnings())
+      :spoil => (third().minus(exact(0.3333333), label), List<Warning>())
+    }
+
+    expect Set.of(found.warnings().filter(warning => warning.label != label)) == Set.of(sources)
+    slots[step.target] = found
+  }
+}
