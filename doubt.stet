@@ -5,6 +5,8 @@
 
 pub module
 
+part comparing
+
 must only panic explicitly
 
 import random
@@ -65,7 +67,11 @@ pub fn Number.is_noise(self) -> Bool {
 }
 
 // Lists the trouble in this number's history. A repeat with the same label is listed once.
-pub fn Number.warnings(self) -> List<Warning> { @history.list() }
+pub fn Number.warnings(self) -> List<Warning> {
+  claim every warning: Warning { result.has(warning) == @history.has(warning) }
+
+  @history.list()
+}
 
 // A Number prints only the digits that appear trustworthy, or "noise" if there are none.
 pub Number is Shown {

@@ -2,15 +2,16 @@
 
 must only panic explicitly
 
-pub table Trouble   | description: Str {
-  cancellation      | "severe cancellation"
-  division_by_noise | "division by noise"
-  product_of_noise  | "noise times noise"
-  function_of_noise | "function of noise"
-  division_by_zero  | "division by zero"
-  overflow          | "overflow"
-  underflow         | "underflow"
-  undefined         | "undefined result"
+pub table Trouble     | description: Str {
+  cancellation        | "severe cancellation"
+  division_by_noise   | "division by noise"
+  product_of_noise    | "noise times noise"
+  function_of_noise   | "function of noise"
+  unstable_comparison | "unstable comparison"
+  division_by_zero    | "division by zero"
+  overflow            | "overflow"
+  underflow           | "underflow"
+  undefined           | "undefined result"
 }
 
 // `label` is the one that the caller gave the operation, and is empty if it gave none.

@@ -1,0 +1,157 @@
+// Comparisons, which each copy makes for itself.
+
+part of doubt
+
+pub type Answer = yes | no | unstable
+
+// The outcome of a comparison. It isn't a Bool, so that an unstable one can't go unnoticed.
+pub type Verdict {
+  // What each copy found.
+  pub readonly votes: [Bool; 8],
+  history: Warnings,
+}
+
+pub fn Number.less_than(self, other: Number, label: Str = "") -> Verdict {
+  claim result.records(self, other, label)
+  claim every i in 0..8 { result.votes[i] == (@copies[i] < other.copies[i]) }
+
+  compare(self, other, label, (a, b) => a < b)
+}
+
+pub fn Number.at_most(self, other: Number, label: Str = "") -> Verdict {
+  claim result.records(self, other, label)
+  claim every i in 0..8 { result.votes[i] == (@copies[i] <= other.copies[i]) }
+
+  compare(self, other, label, (a, b) => a <= b)
+}
+
+pub fn Number.greater_than(self, other: Number, label: Str = "") -> Verdict {
+  claim result.records(self, other, label)
+  claim every i in 0..8 { result.votes[i] == (@copies[i] > other.copies[i]) }
+
+  compare(self, other, label, (a, b) => a > b)
+}
+
+pub fn Number.at_least(self, other: Number, label: Str = "") -> Verdict {
+  claim result.records(self, other, label)
+  claim every i in 0..8 { result.votes[i] == (@copies[i] >= other.copies[i]) }
+
+  compare(self, other, label, (a, b) => a >= b)
+}
+
+pub fn Number.equals(self, other: Number, label: Str = "") -> Verdict {
+  claim result.records(self, other, label)
+  claim every i in 0..8 { result.votes[i] == (@copies[i] == other.copies[i]) }
+
+  compare(self, other, label, (a, b) => a == b)
+}
+
+pub fn Verdict.answer(self) -> Answer {
+  claim (result is :yes) == every i in 0..8 { @votes[i] }
+  claim (result is :no) == every i in 0..8 { not @votes[i] }
+
+  answer_of(@votes)
+}
+
+// Decides a branch even if the comparison is unstable. The first copy breaks a tie, so that
+// opposite questions get opposite answers. Mark what the branch computes with `after`.
+pub fn Verdict.majority(self) -> Bool {
+  claim if @answer() is not :unstable { result == (@answer() is :yes) }
+
+  count = @votes.count(vote => vote)
+  if count * 2 == copy_count { @votes[0] } else { count * 2 > copy_count }
+}
+
+// Lists the warnings of both numbers, and the comparison's own if it's unstable.
+pub fn Verdict.warnings(self) -> List<Warning> {
+  claim every warning: Warning { result.has(warning) == @history.has(warning) }
+
+  @history.list()
+}
+
+pub Verdict is Shown {
+  fn text(self) -> Text { @answer().name }
+}
+
+// Returns the answer with its warnings, as in "yes (severe cancellation in discriminant)".
+pub fn Verdict.report(self) -> Text { @history.appended_to("{self}") }
+
+// Lets each copy follow its own vote, so that an unstable choice costs the digits on which the two
+// numbers differ. A number that no copy chose doesn't pass on its warnings.
+pub fn Verdict.choose(self, if_yes: Number, if_no: Number) -> Number {
+  claim result.inherits(@history)
+  claim every i in 0..8 {
+    if @votes[i] {
+      identical(result.copies[i], if_yes.copies[i]) and result.inherits(if_yes.history)
+    } else {
+      identical(result.copies[i], if_no.copies[i]) and result.inherits(if_no.history)
+    }
+  }
+
+  select(@votes, if_yes, if_no).after(self)
+}
+
+// Returns this number with the warnings of a comparison that it depends on, such as the one that
+// chose a branch or ended a loop.
+pub fn Number.after(self, verdict: Verdict) -> Number {
+  claim result.inherits(@history) and result.inherits(verdict.history)
+  claim identical(result.copies, @copies)
+
+  Number { ..self, history: @history.union(verdict.history) }
+}
+
+// A close call isn't trouble for `min` and `max`, since either choice gives much the same value.
+pub fn Number.min(self, other: Number) -> Number {
+  claim result.inherits(@history) and result.inherits(other.history)
+
+  chosen = select(vote(self, other, (a, b) => a <= b or a.is_nan()), self, other)
+  Number { ..chosen, history: @history.union(other.history) }
+}
+
+pub fn Number.max(self, other: Number) -> Number {
+  claim result.inherits(@history) and result.inherits(other.history)
+
+  chosen = select(vote(self, other, (a, b) => a >= b or a.is_nan()), self, other)
+  Number { ..chosen, history: @history.union(other.history) }
+}
+
+// A verdict has the warnings of both numbers, one more if its votes differ, and no others.
+spec fn Verdict.records(self, a: Number, b: Number, label: Str) -> Bool {
+  is_split = any i in 0..8 { @votes[i] != @votes[0] }
+  every warning: Warning {
+    is_own = is_split and warning.trouble is :unstable_comparison and warning.label == label
+    @history.has(warning) == (a.history.has(warning) or b.history.has(warning) or is_own)
+  }
+}
+
+fn compare(a: Number, b: Number, label: Str, holds: pure fn(F64, F64) -> Bool) -> Verdict {
+  votes = vote(a, b, holds)
+  var history = a.history.union(b.history)
+  if answer_of(votes) is :unstable { history.add(:unstable_comparison, label) }
+  Verdict { votes, history }
+}
+
+fn vote(a: Number, b: Number, holds: pure fn(F64, F64) -> Bool) -> [Bool; copy_count] {
+  var votes = [false; copy_count]
+  for index in 0..copy_count { votes[index] = holds(a.copies[index], b.copies[index]) }
+  votes
+}
+
+fn answer_of(votes: [Bool; copy_count]) -> Answer {
+  if votes.all(vote => vote) { :yes } else if votes.has(true) { :unstable } else { :no }
+}
+
+fn select(votes: [Bool; copy_count], if_yes: Number, if_no: Number) -> Number {
+  match answer_of(votes) {
+    :yes => if_yes
+    :no => if_no
+    :unstable => {
+      var mixed = if_no.copies
+      for index in 0..copy_count {
+        if votes[index] { mixed[index] = if_yes.copies[index] }
+      }
+
+      Number { copies: mixed, is_exact: false, history: if_yes.history.union(if_no.history) }
+    }
+  }
+}
