@@ -12,6 +12,7 @@ must only panic explicitly
 import random
 import ./src/arithmetic
 import ./src/copies { Rounded, copy_count }
+import ./src/decimal_text
 import ./src/digits { Extent }
 import ./src/warnings { Warnings }
 
@@ -46,6 +47,23 @@ pub type Number {
 // Takes a float at its binary value, as if it had no error.
 pub fn exact(value: F64) -> Number {
   Number { copies: [value; copy_count], is_exact: value.is_finite(), history: Warnings.empty() }
+}
+
+pub data BadDecimal { text: Text }
+
+pub BadDecimal is Shown {
+  fn text(self) -> Text { "\"{@text}\" isn't a decimal in the range of a float" }
+}
+
+// Reads a decimal such as "0.1" or "-6.02e23", and rounds it like any other result. So where
+// `exact(0.1)` is the float nearest to a tenth, `parse("0.1")` knows that it's only near.
+pub fn parse(text: Str, label: Str = "") -> Number fails BadDecimal uses RandomBits {
+  ends = decimal_text.read(text) else fail BadDecimal { text }
+  rounded = copies.round(RandomBits.next(), _ => ends)
+  var history = Warnings.empty()
+  if rounded.underflowed { history.add(:underflow, label) }
+  if not rounded.is_finite { history.add(:overflow, label) }
+  Number { copies: rounded.copies, is_exact: rounded.is_exact, history }
 }
 
 // Returns the best estimate as a plain float, which is halfway between the extreme copies.
