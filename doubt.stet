@@ -5,15 +5,17 @@
 
 pub module
 
-part comparing
+part comparing, functions
 
 must only panic explicitly
 
 import random
 import ./src/arithmetic
+import ./src/bracket { Bracket }
 import ./src/copies { Rounded, copy_count }
 import ./src/decimal_text
 import ./src/digits { Extent }
+import ./src/elementary
 import ./src/warnings { Warnings }
 
 pub type Trouble = warnings.Trouble
@@ -146,14 +148,6 @@ pub fn Number.over(self, divisor: Number, label: Str = "") -> Number uses Random
   }
 
   quotient
-}
-
-pub fn Number.sqrt(self, label: Str = "") -> Number uses RandomBits {
-  claim result.inherits(@history)
-
-  var root = derive(self, self, arithmetic.square_root(@copies, RandomBits.next()), label)
-  if @is_noise() { root.history.add(:function_of_noise, label) }
-  root
 }
 
 pub fn Number.negated(self) -> Number {

@@ -1,0 +1,59 @@
+// Roots, powers and the other elementary functions. Angles are in radians.
+
+part of doubt
+
+pub fn Number.sqrt(self, label: Str = "") -> Number uses RandomBits {
+  claim result.inherits(@history)
+
+  var root = derive(self, self, arithmetic.square_root(@copies, RandomBits.next()), label)
+  if @is_noise() { root.history.add(:function_of_noise, label) }
+  root
+}
+
+pub fn Number.pow(self, exponent: Number, label: Str = "") -> Number uses RandomBits {
+  claim result.inherits(@history) and result.inherits(exponent.history)
+
+  bits = RandomBits.next()
+  rounded = copies.round(bits, index => elementary.pow(@copies[index], exponent.copies[index]))
+  var power = derive(self, exponent, rounded, label)
+  if @is_noise() { power.history.add(:function_of_noise, label) }
+  power
+}
+
+pub fn Number.ln(self, label: Str = "") -> Number uses RandomBits {
+  claim result.inherits(@history)
+
+  var logarithm = @apply(elementary.ln, label)
+  if @is_noise() { logarithm.history.add(:function_of_noise, label) }
+  logarithm
+}
+
+// Unlike those above, the rest are smooth around zero, so noise there does them no harm.
+
+pub fn Number.exp(self, label: Str = "") -> Number uses RandomBits {
+  claim result.inherits(@history)
+
+  @apply(elementary.exp, label)
+}
+
+pub fn Number.sin(self, label: Str = "") -> Number uses RandomBits {
+  claim result.inherits(@history)
+
+  @apply(elementary.sin, label)
+}
+
+pub fn Number.cos(self, label: Str = "") -> Number uses RandomBits {
+  claim result.inherits(@history)
+
+  @apply(elementary.cos, label)
+}
+
+pub fn Number.atan(self, label: Str = "") -> Number uses RandomBits {
+  claim result.inherits(@history)
+
+  @apply(elementary.atan, label)
+}
+
+fn Number.apply(self, function: pure fn(F64) -> Bracket, label: Str) -> Number {
+  derive(self, self, copies.round(RandomBits.next(), index => function(@copies[index])), label)
+}
