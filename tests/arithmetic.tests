@@ -50,6 +50,16 @@ test "a rounding shows however the coins fall" {
   with RandomBits = FixedBits { bits: u64(each(0..64)) } { check_operations(1.0, 1e-30) }
 }
 
+test "copies that differ never merge in a step that rounds them" {
+  // The copies of a third are one step apart, and both are near enough to round to the same sum.
+  with RandomBits = FixedBits { bits: u64(each(0..64)) } {
+    third = exact(1).over(exact(3))
+    total = third.plus(exact(1000))
+    expect total.copies.min() != total.copies.max()
+    expect total.minus(exact(1000)).digits() == 12
+  }
+}
+
 test "a square root is exact only for a square" {
   expect exact(2.25).sqrt().copies == [1.5; 8] and exact(2.25).sqrt().is_exact
   root = exact(2).sqrt()
