@@ -21,9 +21,6 @@ import ./src/warnings { Warnings }
 pub type Trouble = warnings.Trouble
 pub type Warning = warnings.Warning
 
-// A cancellation that loses this many digits at once is severe.
-const severe_loss = 4
-
 // The caller's source of randomness. Each operation that may round draws once, whatever its
 // operands are, so a change in one value doesn't shift the bits that later operations get.
 pub port RandomBits {
@@ -202,9 +199,12 @@ fn range_trouble(a: F64, b: F64, outcome: F64) -> Trouble? {
   if a == 0.0 or b == 0.0 { :division_by_zero } else { :overflow }
 }
 
+// A cancellation is severe if it takes four leading digits, or the last that could be trusted. The
+// first test goes by size and not by `digits`, because the terms' copies may have been rounded
+// alike by chance, and then the sum's copies agree however wrong they are.
 fn is_severe_cancellation(a: Number, b: Number, sum: Number) -> Bool {
-  if not arithmetic.loses_leading_digit(a.copies, sum.copies) { return false }
+  if sum.is_exact or not arithmetic.shrinks(a.copies, sum.copies, 10.0) { return false }
+  if a.is_noise() or b.is_noise() { return false }
 
-  before = min(a.digits(), b.digits())
-  before > 0 and sum.digits() <= max(before - severe_loss, 0)
+  arithmetic.shrinks(a.copies, sum.copies, 1e4) or sum.is_noise()
 }

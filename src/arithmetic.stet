@@ -21,9 +21,12 @@ pub fn square_root(a: Copies, bits: u64) -> Rounded {
   round(bits, index => bracket.square_root(a[index]))
 }
 
-// Whether some copy of a sum is less than a tenth of one of its terms.
-pub fn loses_leading_digit(term: Copies, total: Copies) -> Bool {
-  var is_lost = false
-  for index in 0..copy_count { is_lost |= total[index].abs() * 10.0 < term[index].abs() }
-  is_lost
+// Whether some copy of a sum is smaller than its term by more than this factor.
+pub fn shrinks(term: Copies, total: Copies, factor: F64) -> Bool {
+  var has_shrunk = false
+  for index in 0..copy_count {
+    has_shrunk |= total[index].abs() * factor < term[index].abs()
+  }
+
+  has_shrunk
 }

@@ -23,13 +23,22 @@ test "a cancellation is severe if it loses four digits" {
 
   lost = each(1..=15)
   near = third().minus(exact(1.0 / 3.0 - F64.from_decimal(2, -lost)))
-  expect near.warnings().is_empty() == (near.digits() > 11)
+  expect near.warnings().is_empty() == (lost <= 4)
 }
 
 test "a cancellation is severe if it loses the last few digits" {
   rough = third().minus(exact(1.0 / 3.0 - 3e-14), "setup")
   expect rough.digits() == 2
   expect troubles(rough.minus(exact(3e-14))) == [:cancellation]
+}
+
+test "a cancellation is reported even if the copies were rounded alike" {
+  RandomBits.next.answer_next(0b101)
+  a = exact(1).plus(exact(1e-10))
+  RandomBits.next.answer_next(0b101)
+  b = exact(1).plus(exact(3e-10))
+  difference = b.minus(a)
+  expect difference.digits() == 15 and troubles(difference) == [:cancellation]
 }
 
 test "exact numbers cancel without a loss" {
