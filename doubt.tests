@@ -1,7 +1,6 @@
 // These tests set the copies by hand. Those in tests/ use the package as a caller would.
-import big { Integer }
 import random
-import ./tests/fractions { Fraction, random_float }
+import ./tests/fractions { random_float, read_printed }
 
 fn between(low: F64, high: F64) -> Number {
   var number = exact(low)
@@ -55,17 +54,6 @@ test "an exact number reads back as itself" (seed: u64) {
   x = random_float(edit rng)
   expect "{exact(x)}".to_float() == x and exact(x).value() == x
   expect exact(x).digits() == 17 and not exact(x).is_noise()
-}
-
-// Returns the value of a printed number, the worth of its last digit, and its count of digits.
-fn read_printed(text: Str) -> (Fraction, Fraction, Int) {
-  (mantissa, power) = text.cut('e')
-  (whole, places) = mantissa.cut('.')
-  figures = "{whole}{places else ""}".to_int() else panic("not a number")
-  exponent = (power?.to_int() else 0) - (places?.size else 0)
-  ten = Integer.from_int(10)
-  unit = Fraction { numerator: ten.pow(max(exponent, 0)), denominator: ten.pow(max(-exponent, 0)) }
-  (Fraction.of(F64(figures)).times(unit), unit, "{figures.abs()}".size)
 }
 
 test "every copy is within one unit of the last digit that's printed" (seed: u64) {

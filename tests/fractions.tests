@@ -83,3 +83,14 @@ pub fn random_float(edit rng: random.Rng) -> F64 {
   magnitude = F64(rng.below(1 << width)).ldexp(exponent - width)
   if rng.chance(0.5) { magnitude } else { -magnitude }
 }
+
+// Returns the value of a printed number, the worth of its last digit, and its count of digits.
+pub fn read_printed(text: Str) -> (Fraction, Fraction, Int) {
+  (mantissa, power) = text.cut('e')
+  (whole, places) = mantissa.cut('.')
+  figures = "{whole}{places else ""}".to_int() else panic("not a number")
+  exponent = (power?.to_int() else 0) - (places?.size else 0)
+  ten = Integer.from_int(10)
+  unit = Fraction { numerator: ten.pow(max(exponent, 0)), denominator: ten.pow(max(-exponent, 0)) }
+  (Fraction.of(F64(figures)).times(unit), unit, "{figures.abs()}".size)
+}
