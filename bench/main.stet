@@ -1,0 +1,27 @@
+// Times the operations. Each loop feeds its result back in, as a long calculation does.
+import doubt { Number, RandomBits, Seeded, exact }
+
+const rounds = 2_000_000
+
+fn measure(name: Str, start: Number, step: fn(Number) -> Number) {
+  var x = start
+  began = Clock.monotonic()
+  for _ in 0..rounds { x = step(x) }
+  nanoseconds = (Clock.monotonic() - began).float_seconds() * 1e9 / F64(rounds)
+  Console.print("{name.pad_end(20)} {nanoseconds.to_fixed(0).pad_start(5)} ns   {x}")
+}
+
+fn main() {
+  with RandomBits = Seeded(1) {
+    third = exact(1).over(exact(3))
+    factor = exact(1).plus(third.over(exact(1e7)))
+    troubled = third.minus(exact(0.333333), "gap")
+    measure("plus", third, x => x.plus(third))
+    measure("times", third, x => x.times(factor))
+    measure("over", third, x => x.over(factor))
+    measure("plus and sqrt", third, x => x.plus(third).sqrt())
+    measure("cos", third, x => x.cos())
+    measure("compare and choose", third, x => x.less_than(factor).choose(x, factor))
+    measure("plus, with warnings", troubled, x => x.plus(troubled))
+  }
+}
