@@ -79,6 +79,8 @@ pub fn Number.digits(self) -> Int {
 // Whether rounding has left no digit to trust. A zero that came from rounded numbers is noise, but
 // an infinity or a NaN that every copy has isn't.
 pub fn Number.is_noise(self) -> Bool {
+  if digits.clearly_agree(@copies) { return false }
+
   first = @copies[0]
   @digits() == 0 and (first.is_finite() or @copies.any(x => x.bits() != first.bits()))
 }

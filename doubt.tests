@@ -79,3 +79,12 @@ test "copies that differ by less than a part in 10^n keep n digits" {
   expect between(7.0, 7.0 + F64.from_decimal(5, -count)).digits() == count
   expect between(7.0, 7.0 + F64.from_decimal(8, -count)).digits() == count - 1
 }
+
+test "a number is noise exactly when it's finite and has no digits" (seed: u64) {
+  var rng = random.new(seed)
+  for _ in 0..100 {
+    x = random_float(edit rng)
+    number = between(x, x * (1.0 + rng.float() * rng.float() * rng.float() * rng.normal()))
+    if number.copies[5].is_finite() { expect number.is_noise() == (number.digits() == 0) }
+  }
+}

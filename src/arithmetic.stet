@@ -1,24 +1,90 @@
-// Arithmetic on all the copies at once.
+// Arithmetic on all the copies at once. Floats of ordinary size are rounded side by side in vector
+// registers. The rest go one at a time through `bracket`, and both ways give the same copies.
 
 must not panic
 
 import ./bracket
 import ./copies { Copies, Rounded, copy_count, round }
 
-pub fn sum(a: Copies, b: Copies, bits: u64) -> Rounded {
-  round(bits, index => bracket.sum(a[index], b[index]))
+pub simd fn sum(a: Copies, b: Copies, bits: u64) -> Rounded {
+  var nearest = [0.0; copy_count], errors = [0.0; copy_count]
+  for k in 0..copy_count {
+    // This is Knuth's TwoSum.
+    nearest[k] = a[k] + b[k]
+    b_part = nearest[k] - a[k]
+    errors[k] = (a[k] - (nearest[k] - b_part)) + (b[k] - b_part)
+  }
+
+  round_ordinary(a, b, nearest, errors, bits) else round(bits, k => bracket.sum(a[k], b[k]))
 }
 
-pub fn product(a: Copies, b: Copies, bits: u64) -> Rounded {
-  round(bits, index => bracket.product(a[index], b[index]))
+pub simd fn product(a: Copies, b: Copies, bits: u64) -> Rounded {
+  var nearest = [0.0; copy_count], errors = [0.0; copy_count]
+  for k in 0..copy_count {
+    nearest[k] = a[k] * b[k]
+    errors[k] = a[k].mul_add(b[k], -nearest[k])
+  }
+
+  round_ordinary(a, b, nearest, errors, bits) else round(bits, k => bracket.product(a[k], b[k]))
 }
 
-pub fn quotient(a: Copies, b: Copies, bits: u64) -> Rounded {
-  round(bits, index => bracket.quotient(a[index], b[index]))
+pub simd fn quotient(a: Copies, b: Copies, bits: u64) -> Rounded {
+  var nearest = [0.0; copy_count], errors = [0.0; copy_count]
+  for k in 0..copy_count {
+    nearest[k] = a[k] / b[k]
+    errors[k] = b[k].mul_add(-nearest[k], a[k]) / b[k]
+  }
+
+  round_ordinary(a, b, nearest, errors, bits) else round(bits, k => bracket.quotient(a[k], b[k]))
 }
 
-pub fn square_root(a: Copies, bits: u64) -> Rounded {
-  round(bits, index => bracket.square_root(a[index]))
+pub simd fn square_root(a: Copies, bits: u64) -> Rounded {
+  var nearest = [0.0; copy_count], errors = [0.0; copy_count]
+  for k in 0..copy_count {
+    nearest[k] = a[k].sqrt()
+    errors[k] = nearest[k].mul_add(-nearest[k], a[k]) / (2.0 * nearest[k])
+  }
+
+  round_ordinary(a, a, nearest, errors, bits) else round(bits, k => bracket.square_root(a[k]))
+}
+
+// With operands in this range, neither a result nor its error can overflow or underflow.
+inline fn is_ordinary(x: F64) -> Bool { (x.abs() <= 1e120) & ((x.abs() >= 1e-120) | (x == 0.0)) }
+
+// Returns none if the operation needs more care: an operand isn't ordinary, an error is NaN (as
+// after a division by zero), or the copies all land on one float.
+inline fn round_ordinary(
+  a: Copies,
+  b: Copies,
+  nearest: Copies,
+  errors: Copies,
+  bits: u64,
+) -> Rounded? {
+  var unusual: u64 = 0, inexact: u64 = 0
+  for k in 0..copy_count {
+    unusual |= if is_ordinary(a[k]) & is_ordinary(b[k]) & (not errors[k].is_nan()) { 0 } else { 1 }
+    inexact |= if errors[k] == 0.0 { 0 } else { 1 }
+  }
+
+  if unusual != 0 { return none }
+  if inexact == 0 {
+    return Rounded { copies: nearest, is_exact: true, is_finite: true, underflowed: false }
+  }
+
+  thresholds = copies.thresholds(bits)
+  var chosen = nearest
+  for k in 0..copy_count {
+    is_outward = (errors[k] > 0.0) == (nearest[k] > 0.0)
+    neighbor =
+      F64.from_bits(if is_outward { nearest[k].bits() +% 1 } else { nearest[k].bits() -% 1 })
+    share = errors[k] / (neighbor - nearest[k])
+    moves = ((errors[k] > 0.0) & (thresholds[k] < share))
+      | ((errors[k] < 0.0) & (thresholds[k] >= 1.0 - share))
+    chosen[k] = if moves { neighbor } else { nearest[k] }
+  }
+
+  if copies.are_all_equal(chosen) { return none }
+  Rounded { copies: chosen, is_exact: false, is_finite: true, underflowed: false }
 }
 
 // Whether some copy of a sum is smaller than its term by more than this factor.

@@ -7,6 +7,7 @@
 
 must not panic
 
+import hint
 import ./bracket { Bracket }
 
 pub const copy_count = 8
@@ -23,16 +24,28 @@ pub data Rounded {
   underflowed: Bool,  // Some copy was rounded where floats are too small to have all their digits.
 }
 
-fn rounds_up(bits: u64, index: Index, position: F64) -> Bool {
-  if index < tossed_count { return ((bits >> index) & 1) == 1 }
+// A copy is rounded up if its true result's position is past its threshold. A coin's threshold is
+// outside the bracket, so the position doesn't matter to it.
+pub inline fn thresholds(bits: u64) -> [F64; copy_count] {
+  var found = [0.0; copy_count]
+  for index in 0..copy_count {
+    found[index] = if (bits & coin_masks[index]) == 0 { 2.0 } else { -1.0 }
+  }
 
-  shift = tossed_count + (index - tossed_count) * weight_bits
-  weight = (bits >> shift) & ((1 << weight_bits) - 1)
-  (F64(weight) + 0.5) / F64(1 << weight_bits) < position
+  for index in tossed_count..copy_count {
+    weight =
+      (bits >> (tossed_count + (index - tossed_count) * weight_bits)) & ((1 << weight_bits) - 1)
+    found[index] = (F64(Int(weight)) + 0.5) / F64(1 << weight_bits)
+  }
+
+  found
 }
+
+const coin_masks: [u64; copy_count] = [1, 2, 4, 8, 16, 32, 0, 0]
 
 // Rounds each copy to one end of its bracket.
 pub fn round(bits: u64, bracket_of: pure fn(Index) -> Bracket) -> Rounded {
+  hint.no_inline()
   var brackets = [bracket.exactly(0.0); copy_count]
   for index in 0..copy_count { brackets[index] = bracket_of(index) }
 
@@ -57,9 +70,10 @@ fn choose_ends(bits: u64, brackets: [Bracket; copy_count]) -> Copies {
   // A rounding always shows.
   claim if brackets.any(ends => ends.below < ends.above) { not are_all_equal(result) }
 
+  limits = thresholds(bits)
   var copies = [0.0; copy_count]
   for index, ends in brackets {
-    copies[index] = if rounds_up(bits, index, ends.position) { ends.above } else { ends.below }
+    copies[index] = if limits[index] < ends.position { ends.above } else { ends.below }
   }
 
   // Copies that all land on one float have forgotten their error, and exact steps could then
@@ -72,7 +86,14 @@ fn choose_ends(bits: u64, brackets: [Bracket; copy_count]) -> Copies {
   copies
 }
 
-pub fn are_all_equal(copies: Copies) -> Bool { copies.all(x => x == copies[0]) }
+pub inline fn are_all_equal(copies: Copies) -> Bool {
+  var different: u64 = 0
+  for k in 0..copy_count {
+    different |= if copies[k] == copies[0] { 0 } else { 1 }
+  }
+
+  different == 0
+}
 
 pub fn map(copies: Copies, change: pure fn(F64) -> F64) -> Copies {
   var changed = copies

@@ -44,6 +44,14 @@ pub fn Extent.agreed_digits(self) -> Digits {
   max_rounded_digits
 }
 
+// A quick test that the copies share a digit. If it fails, they still may.
+pub fn clearly_agree(copies: Copies) -> Bool {
+  limit = copies[0].abs() * 0.01
+  var far_count = 0
+  for x in copies { far_count += Int(not ((x - copies[0]).abs() <= limit)) }
+  far_count == 0 and 1e-300 < limit < F64.infinity()
+}
+
 // Writes a finite float with `count` significant digits. It uses an exponent sooner than pad a
 // large number with zeros, which would look like digits.
 pub fn write(value: F64, count: Digits) -> Text {

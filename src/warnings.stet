@@ -47,10 +47,10 @@ pub fn Warnings.union(self, other: Warnings) -> Warnings {
   claim every warning: Warning { result.has(warning) == (@has(warning) or other.has(warning)) }
 
   ours = @shared_set else return other
-  theirs = other.shared_set else return copy self
-  if ours.has_all(theirs.value) { return copy self }
+  theirs = other.shared_set else return self
+  if ours.has_all(theirs.value) { return self }
   if theirs.has_all(ours.value) { return other }
-  Warnings { shared_set: Frozen.of(ours.union(theirs.value)) }
+  Warnings { shared_set: Frozen.of((copy ours.value).union(theirs.value)) }
 }
 
 pub fn Warnings.add(edit self, trouble: Trouble, label: Str) {
