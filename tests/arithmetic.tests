@@ -104,3 +104,10 @@ test "six copies are tossed, and two are right on average" {
 
   expect ups[..6].all(count => 1880 < count < 2120) and ups[6..].all(count => 900 < count < 1100)
 }
+
+test "an operation draws one word of bits, whether or not it rounds" {
+  x = exact(each(1.0, 0.1, F64.nan()))
+  y = x.plus(x).minus(x).times(x).over(x).sqrt().pow(x).exp().ln().sin().cos().atan()
+  _ = y.negated().abs().min(x).max(x).less_than(x).choose(x, y)
+  expect RandomBits.next.calls.size == 11
+}
