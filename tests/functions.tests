@@ -45,6 +45,7 @@ test "no copy leaves its function's range" {
 fn power(base: F64, exponent: F64) -> Text { exact(base).pow(exact(exponent)).report() }
 
 test power {
+  (1.0).ldexp(-1024), 1.0 / 2048.0 => "0.707106781186548"
   9.0, 1.5                         => "27"
   -2.0, -3.0                       => "-0.125"
   0.0625, -0.25                    => "2"

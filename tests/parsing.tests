@@ -26,6 +26,8 @@ test "what isn't a decimal, or is too large, is refused" {
   expect parse(text) fails BadDecimal { text }
 }
 
+expect "{BadDecimal { text: "1,5" }}" == `"1,5" isn't a decimal in the range of a float`
+
 test "a decimal is rounded to the floats on either side of it" (seed: u64) {
   var rng = random.new(seed)
   ten = Integer.from_int(10)
