@@ -7,7 +7,6 @@
 
 must not panic
 
-import hint
 import ./bracket { Bracket }
 
 pub const copy_count = 8
@@ -45,7 +44,6 @@ const coin_masks: [u64; copy_count] = [1, 2, 4, 8, 16, 32, 0, 0]
 
 // Rounds each copy to one end of its bracket.
 pub fn round(bits: u64, bracket_of: pure fn(Index) -> Bracket) -> Rounded {
-  hint.no_inline()
   var brackets = [bracket.exactly(0.0); copy_count]
   for index in 0..copy_count { brackets[index] = bracket_of(index) }
 
@@ -68,7 +66,9 @@ fn choose_ends(bits: u64, brackets: [Bracket; copy_count]) -> Copies {
   }
 
   // A rounding always shows.
-  claim if brackets.any(ends => ends.below < ends.above) { not are_all_equal(result) }
+  claim if brackets.any(ends => ends.below < ends.above) {
+    any i in 0..copy_count { result[i] != result[0] }
+  }
 
   limits = thresholds(bits)
   var copies = [0.0; copy_count]
