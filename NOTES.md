@@ -3,13 +3,44 @@
 ## Open questions about the spec
 - **Who labels trouble?** The spec says "labeled trouble". It's read both ways: a warning has a kind,
   and the label that the caller gave the operation, if any.
-- **Is 0.1 exact?** An F64 is taken at its binary value. A decimal that no F64 holds has to come in
-  as text, which rounds it at random like any other result.
+- **Is 0.1 exact?** A float is taken at its binary value. A decimal that no float holds has to come
+  in as text, which rounds it at random like any other result.
+- **What's derived from a comparison?** A package can't see its caller's `if`. So a comparison's
+  warnings reach a value only through `choose` or `after`.
 
 ## Rules that must always hold
 1. A result that a float can hold exactly is never perturbed.
-2. Any other result of arithmetic is rounded to the float just below it or the one just above.
+2. Any other result of arithmetic is rounded to the float just below it or the one just above, and
+   never so that all the copies come out equal. Overflow is the exception (see below).
 3. The same random bits always give the same copies.
 4. A comparison is reported as unstable exactly when its copies disagree.
 5. A warning is never lost: every value that's derived from a value or a comparison has its warnings.
-6. No digit is printed that the copies don't agree on.
+6. No digit is printed that the copies don't agree on, to within one unit in the last place.
+
+## Other rules
+- Each operation that may round draws one word of bits, even if its result is exact. `negated`,
+  `abs`, `min`, `max`, comparisons and a `parse` that fails draw none.
+- A number has n digits if its copies span less than one part in 10^n of their size, up to 15. The
+  value that's printed is halfway between the lowest copy and the highest.
+- A finite number that no rounding has touched is exact. It has 17 digits, and prints in the fewest
+  that read back as it. An exact zero times a finite number, or over one that isn't noise, is exact.
+- A number with no digits is noise, and prints as `noise`. That includes a zero that came from rounded
+  numbers or infinities, even `x.minus(x)`. An infinity or a NaN that every copy has prints as itself.
+- A number has an exponent if it would otherwise end in zeros that may not be its digits, or if it's
+  under 1e-6.
+- `pow`, `exp`, `ln`, `sin`, `cos` and `atan` move an inexact result one float either way from the
+  standard library's answer, but never across zero for `pow` and `exp`, or past 1 for `sin` and `cos`.
+- A copy whose nearest float is infinite stays infinite. One that's only just above the largest float
+  may be rounded up to infinity. `parse` refuses text of the first kind.
+- `majority()` gives a tie to the first copy.
+- `min` and `max` never warn, and give NaN if either number is NaN.
+- A warning is listed once for each kind and label. The kinds are:
+  - `cancellation`: an inexact sum or difference of two numbers that aren't noise has a copy under
+    1/10,000 of its first term's, or has one under a tenth of it and is noise.
+  - `division_by_noise`, `product_of_noise`: the divisor is noise, or both factors are.
+  - `function_of_noise`: noise is the argument of `sqrt` or `ln`, or the base of `pow`.
+  - `unstable_comparison`: the copies disagree.
+  - `overflow`, `division_by_zero`: finite operands give an infinite copy. It's the second if an
+    operand is zero, so that includes `ln` of zero.
+  - `underflow`: a copy is rounded to less than the smallest normal float.
+  - `undefined`: a copy is NaN, and its operands weren't.
