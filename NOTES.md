@@ -1,13 +1,5 @@
 # Notes
 
-## Open questions about the spec
-- **Who labels trouble?** The spec says "labeled trouble". It's read both ways: a warning has a kind,
-  and the label that the caller gave the operation, if any.
-- **Is 0.1 exact?** A float is taken at its binary value. A decimal that no float holds has to come
-  in as text, which rounds it at random like any other result.
-- **What's derived from a comparison?** A package can't see its caller's `if`. So a comparison's
-  warnings reach a value only through `choose` or `after`.
-
 ## Rules that must always hold
 1. A result that a float can hold exactly is never perturbed.
 2. Any other result of arithmetic is rounded to the float just below it or the one just above, and
@@ -18,6 +10,11 @@
 6. No digit is printed that the copies don't agree on, to within one unit in the last place.
 
 ## Other rules
+- A warning has a kind, and the label that the caller gave the operation, if any.
+- A float is taken at its binary value. A decimal that no float holds, such as 0.1, has to come in as
+  text, which rounds it at random like any other result.
+- A package can't see its caller's `if`. So a comparison's warnings reach a value only through
+  `choose` or `after`.
 - Each operation that may round draws one word of bits, even if its result is exact. `negated`,
   `abs`, `min`, `max`, comparisons and a `parse` that fails draw none.
 - A number has n digits if its copies span less than one part in 10^n of their size, up to 15. The
