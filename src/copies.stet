@@ -70,6 +70,16 @@ fn choose_ends(bits: u64, brackets: [Bracket; copy_count]) -> Copies {
     any i in 0..copy_count { result[i] != result[0] }
   }
 
+  // A rounding of one value reaches both ends of its bracket, and the float next to the lower one.
+  // If that float lay between the ends and were skipped, every copy would be equally far from it.
+  spec first = brackets[0]
+
+  claim if first.below < first.above and brackets.all(ends => identical(ends, first)) {
+    result.has(first.below)
+      and result.has(first.below.nextafter(first.above))
+      and result.has(first.above)
+  }
+
   limits = thresholds(bits)
   var copies = [0.0; copy_count]
   for index, ends in brackets {

@@ -1,14 +1,9 @@
 import doubt { Number, RandomBits, Seeded, exact }
 import random
+import ./fixed_bits { FixedBits }
 import ./fractions { Fraction, edge_floats, random_float }
 
 with RandomBits = Seeded(1)
-
-type FixedBits { bits: u64 }
-
-FixedBits is RandomBits {
-  fn next(self) -> u64 { @bits }
-}
 
 // Checks a result whose operands were exact, where `nearest` is what plain floats give.
 fn check_rounding(found: Number, truth: Fraction, nearest: F64) {

@@ -1,5 +1,8 @@
 // Measures errors as a caller does, by subtracting a reference from a result.
 import doubt { Number, RandomBits, Seeded, exact }
+import random
+import ./fixed_bits { FixedBits }
+import ./fractions { edge_floats, random_float }
 
 const e = 2.718281828459045
 
@@ -47,5 +50,53 @@ test "the results themselves keep their digits" (seed: u64) with RandomBits = Se
 
   for (found, truth) in [(exact(0).exp(), 1.0), (exact(9).pow(exact(1.5)), 27.0)] {
     expect found.copies == [truth; 8] and found.is_exact
+  }
+}
+
+// Returns the result of each operation that rounds, with what plain floats give.
+fn results(a: F64, b: F64) -> List<(Number, F64)> {
+  (x, y) = (exact(a), exact(b))
+  [
+    (x.plus(y), a + b),
+    (x.minus(y), a - b),
+    (x.times(y), a * b),
+    (x.over(y), a / b),
+    (x.sqrt(), a.sqrt()),
+    (x.pow(y), a.pow(b)),
+    (x.exp(), a.exp()),
+    (x.ln(), a.ln()),
+    (x.sin(), a.sin_full_range()),
+    (x.cos(), a.cos_full_range()),
+    (x.atan(), a.atan()),
+  ]
+}
+
+fn check_errors(a: F64, b: F64) {
+  for (found, plain) in results(a, b) {
+    if found.is_exact or not plain.is_finite() { continue }
+    if 1e-300 < plain.abs() < 1e300 { expect found.digits() == 15 and found.warnings().is_empty() }
+
+    // Plain floats are less than a step from the truth, so one of these is the nearest to it.
+    for reference in [plain.nextafter(-F64.max_value()), plain, plain.nextafter(F64.max_value())] {
+      error = found.minus(exact(reference))
+      expect error.abs().is_noise()
+
+      // A square that overflows in every copy is an infinity, and not noise.
+      expect error.times(error).is_noise() == error.copies.any(x => (x * x).is_finite())
+    }
+  }
+}
+
+test "any rounded result's distance from the nearest float is noise" (seed: u64, bits: u64) {
+  var rng = random.new(seed)
+  for _ in 0..10 {
+    with RandomBits = FixedBits { bits } { check_errors(random_float(edit rng), rng.normal()) }
+    with RandomBits = Seeded(rng.next()) { check_errors(10.0 * rng.normal(), rng.normal()) }
+  }
+}
+
+test "the same holds at the edges of the floats" with RandomBits = Seeded(1) {
+  for a in edge_floats() {
+    for b in edge_floats() { check_errors(a, b) }
   }
 }
