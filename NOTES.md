@@ -8,6 +8,8 @@
 4. A comparison is reported as unstable exactly when its copies disagree.
 5. A warning is never lost: every value that's derived from a value or a comparison has its warnings.
 6. No digit is printed that the copies don't agree on, to within one unit in the last place.
+7. When `pow`, `exp`, `ln`, `sin`, `cos` or `atan` rounds a result of exact numbers, its distance from
+   the float nearest the truth is noise, on every seed.
 
 ## Other rules
 - A warning has a kind, and the label that the caller gave the operation, if any.
@@ -25,8 +27,10 @@
   numbers or infinities, even `x.minus(x)`. An infinity or a NaN that every copy has prints as itself.
 - A number has an exponent if it would otherwise end in zeros that may not be its digits, or if it's
   under 1e-6.
-- `pow`, `exp`, `ln`, `sin`, `cos` and `atan` move an inexact result one float either way from the
-  standard library's answer, but never across zero for `pow` and `exp`, or past 1 for `sin` and `cos`.
+- `pow`, `exp`, `ln`, `sin`, `cos` and `atan` round an inexact result to the standard library's answer
+  or a float next to it, but never across zero for `pow` and `exp`, or past 1 for `sin` and `cos`. With
+  exact arguments, each of those floats goes to at least one copy. So a result less its nearest float
+  has a copy that's zero, and dividing by it warns of `division_by_zero` as well as of noise.
 - A copy whose nearest float is infinite stays infinite. One that's only just above the largest float
   may be rounded up to infinity. `parse` refuses text of the first kind.
 - `majority()` gives a tie to the first copy.

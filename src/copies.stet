@@ -42,12 +42,12 @@ pub inline fn thresholds(bits: u64) -> [F64; copy_count] {
 
 const coin_masks: [u64; copy_count] = [1, 2, 4, 8, 16, 32, 0, 0]
 
-// Rounds each copy to one end of its bracket.
+// Rounds each copy to a float in its bracket.
 pub fn round(bits: u64, bracket_of: pure fn(Index) -> Bracket) -> Rounded {
   var brackets = [bracket.exactly(0.0); copy_count]
   for index in 0..copy_count { brackets[index] = bracket_of(index) }
 
-  copies = choose_ends(bits, brackets)
+  copies = choose_copies(bits, brackets)
   var is_exact = true, is_finite = true, underflowed = false
   for index, ends in brackets {
     is_finite = is_finite and copies[index].is_finite()
@@ -60,9 +60,11 @@ pub fn round(bits: u64, bracket_of: pure fn(Index) -> Bracket) -> Rounded {
   Rounded { copies, is_exact: is_exact and is_finite, is_finite, underflowed }
 }
 
-fn choose_ends(bits: u64, brackets: [Bracket; copy_count]) -> Copies {
+fn choose_copies(bits: u64, brackets: [Bracket; copy_count]) -> Copies {
   claim every i in 0..copy_count {
-    identical(result[i], brackets[i].below) or identical(result[i], brackets[i].above)
+    identical(result[i], brackets[i].below)
+      or identical(result[i], brackets[i].below.nextafter(brackets[i].above))
+      or identical(result[i], brackets[i].above)
   }
 
   // A rounding always shows.
@@ -78,6 +80,39 @@ fn choose_ends(bits: u64, brackets: [Bracket; copy_count]) -> Copies {
     result.has(first.below)
       and result.has(first.below.nextafter(first.above))
       and result.has(first.above)
+  }
+
+  var copies = choose_ends(bits, brackets)
+
+  // If a bracket has a float between its ends, one copy takes that. The bits pick the copy, since
+  // two results would more often be rounded alike if it were always the same one. It needs a twin,
+  // so that no value is lost. If two copies have none, there are three values already.
+  var index = Int((bits >> tossed_count) % copy_count)
+  if not has_twin(copies, index) {
+    index = (index + 1) % copy_count
+    if not has_twin(copies, index) { return copies }
+  }
+
+  ends = brackets[index]
+  inner = ends.below.nextafter(ends.above)
+  if inner != ends.above { copies[index] = inner }
+  copies
+}
+
+fn has_twin(copies: Copies, index: Index) -> Bool {
+  claim result == any i in 0..copy_count { i != index and copies[i] == copies[index] }
+
+  copies.count(x => x == copies[index]) > 1
+}
+
+fn choose_ends(bits: u64, brackets: [Bracket; copy_count]) -> Copies {
+  claim every i in 0..copy_count {
+    identical(result[i], brackets[i].below) or identical(result[i], brackets[i].above)
+  }
+
+  // A rounding always shows.
+  claim if brackets.any(ends => ends.below < ends.above) {
+    any i in 0..copy_count { result[i] != result[0] }
   }
 
   limits = thresholds(bits)

@@ -1,5 +1,6 @@
 // Brackets for functions whose rounding error isn't known. The standard library's answer is less
-// than one step from the truth, so the floats on either side of that answer enclose it.
+// than one step from the truth, so the floats on either side of that answer enclose it. The answer
+// itself lies between them, and `copies.round` gives it to one copy.
 
 must not panic
 
