@@ -1,5 +1,12 @@
 # Notes
 
+## Open questions about the spec
+- **Should the size of noise always be noise?** If a sum is just halfway between two floats, as that
+  of the floats 0.1 and 0.2 is, taking its terms away again leaves copies that differ only in sign.
+  The absolute value then prints fifteen wrong digits on every seed, with a cancellation warning.
+  Rules 1, 2 and 4 fix those copies and how they compare, so a cure would have to bend one of them, or
+  have a number remember more than its copies show. For now it's a limit, which README.md gives.
+
 ## Rules that must always hold
 1. A result that a float can hold exactly is never perturbed.
 2. Any other result of arithmetic is rounded to the float just below it or the one just above, and

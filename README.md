@@ -46,14 +46,34 @@ carries. NOTES.md says what raises each warning.
 ## How far to trust it
 The count of digits is an estimate. On the problems in tests/accuracy.tests, run 30,000 times or more
 each (300 for the long sum), the printed value was off by more than one unit in its last digit in
-fewer than one run in 1,000. The worst case is subtracting two close numbers whose copies happen to
-have been rounded alike, which prints 15 digits however many were lost. If that's four or more it
-still gets a cancellation warning, so when you see one, try a second seed.
-Only rounding is measured, and not errors in your data or method.
+fewer than one run in 1,000. Only rounding is measured, and not errors in your data or method.
+
+**Copies can coincide by chance,** and then 15 digits are printed however many were lost. It happens
+when two close numbers that were rounded alike are subtracted, or when copies that differ only in
+sign lose it to `abs` or a square. These rates are from a million seeds:
+
+| Calculation | Truth | On a rare seed, prints | Rate |
+|-|-|-|-|
+| `parse("100.37").minus(parse("100.21"))` | 0.16 | `0.159999999999997`, with no warning | 1 in 280 |
+| `exact(1.002).exp().minus(exact(1).exp())` | 0.00544200384676370 | `0.00544200384676374`, with no warning | 1 in 940 |
+| `r.times(r).minus(exact(2)).abs()`, where `r = exact(2).sqrt()` | 0 | `4.44089209850063e-16`, with a cancellation warning | 1 in 170 |
+
+A subtraction that loses four digits or more always gets a cancellation warning, but one that loses
+fewer may not. So try a second seed when you see that warning, or when the last digits matter.
+
+**A second seed doesn't help with a tie.** The sum of the floats 0.1 and 0.2 is just halfway between
+two floats. Take both terms away again, and every copy is 2.8e-17 above zero or below it. That prints
+`noise`, but its absolute value prints `2.77555756156289e-17` on every seed, with a cancellation
+warning. So look at a difference before you take its size. Subtracting the float nearest the truth
+from one operation's result on exact numbers is safe: if it was rounded, the size is always `noise`.
+
+**Digits that follow a division by noise may all be wrong,** on any seed, since the true divisor may
+be far nearer to zero than any copy is. Don't trust a number that has that warning.
 
 Six copies are rounded on the toss of a coin, so that even the smallest error shows. Two are
 weighted toward the nearer float, so that an error which repeats in a loop can't carry all eight
-away together.
+away together. `pow`, `exp`, `ln`, `sin`, `cos` and `atan` don't know which float is nearer, so they
+toss for seven copies, and leave one at the standard library's answer.
 
 Arithmetic takes about 40 ns an operation on a server with AVX-512 (bench/main.stet).
 
@@ -78,4 +98,9 @@ bits give the same copies.
 - That every copy is within one unit of the last digit printed.
 - That a rounding never leaves all the copies equal. That's proved of the plain code that picks the
   copies, and the vector code is tested to give the same ones.
+- That a rounded result of exact numbers, less the float nearest the truth, has a size that's noise.
+  The code that picks the copies is proved to use both floats that it's given and the one next to
+  the lower, whatever the bits. That those include the nearest rests on the standard library's being
+  less than one float from the truth, which it documents for all but `atan`.
+- The rates and examples under "How far to trust it".
 - When the other warnings are raised, and the text of reports.

@@ -1,0 +1,54 @@
+// Keeps README.md true where it says how the method can be wrong.
+import doubt { Number, RandomBits, Seeded, exact, parse }
+
+const seed_count = 100_000
+
+// Checks that about one seed in `odds` gives fifteen digits, and what those are.
+fn check_rate(odds: Int, report: Str, calculate: fn(Int) -> Number) {
+  var count = 0
+  for seed in 0..seed_count {
+    number = calculate(seed)
+    if number.digits() < 15 { continue }
+
+    expect number.report() == report
+    count += 1
+  }
+
+  expect 0.85 < F64(count * odds) / F64(seed_count) < 1.15
+}
+
+test "two decimals are rounded alike on about 1 seed in 280" {
+  check_rate(280, "0.159999999999997", seed => with RandomBits = Seeded(seed) {
+    parse("100.37").minus(parse("100.21")) catch _ { panic("both are decimals") }
+  })
+}
+
+test "two exponentials are rounded alike on about 1 seed in 940" {
+  check_rate(940, "0.00544200384676374", seed => with RandomBits = Seeded(seed) {
+    exact(1.002).exp().minus(exact(1).exp())
+  })
+}
+
+test "the copies of a root's error differ only in sign on about 1 seed in 170" {
+  report = "4.44089209850063e-16 (severe cancellation)"
+  check_rate(170, report, seed => with RandomBits = Seeded(seed) {
+    r = exact(2).sqrt()
+    r.times(r).minus(exact(2)).abs()
+  })
+}
+
+// The sum is just halfway between two floats, and the truth is 0.
+fn error_of_a_tie() -> Number {
+  exact(0.1).plus(exact(0.2)).minus(exact(0.1)).minus(exact(0.2))
+}
+
+test "those of a tie's error do on every seed" (seed: u64) with RandomBits = Seeded(seed) {
+  expect error_of_a_tie().is_noise()
+  expect error_of_a_tie().abs().report() == "2.77555756156289e-17 (severe cancellation)"
+}
+
+test "the digits after a division by noise may all be wrong" with RandomBits = Seeded(1) {
+  // The truth is 1e10 + 1.
+  total = exact(1e-30).over(error_of_a_tie().plus(exact(1e-40))).plus(exact(1))
+  expect total.report() == "1.000000000000 (severe cancellation; division by noise)"
+}
