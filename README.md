@@ -99,8 +99,9 @@ bits give the same copies.
 - That a rounding never leaves all the copies equal. That's proved of the plain code that picks the
   copies, and the vector code is tested to give the same ones.
 - That a rounded result of exact numbers, less the float nearest the truth, has a size that's noise.
-  The code that picks the copies is proved to use both floats that it's given and the one next to
-  the lower, whatever the bits. That those include the nearest rests on the standard library's being
-  less than one float from the truth, which it documents for all but `atan`.
-- The rates and examples under "How far to trust it".
+  Given one pair of floats around a result, the plain code that picks the copies is proved to use
+  both, and the float next to the lower, whatever the bits. That those include the nearest rests on
+  the standard library's being less than one float from the truth, which it documents for all but
+  `atan`.
+- The table of rates above, on 100,000 seeds, and the two limits that follow it.
 - When the other warnings are raised, and the text of reports.
