@@ -2,11 +2,15 @@
 import random
 import ./tests/fractions { random_float, read_printed }
 
+// Makes a rounded number with no warnings. The tests in tests/ use it for their operands.
+pub fn with_copies(values: [F64; 8]) -> Number {
+  Number { copies: values, is_exact: false, history: Warnings.empty() }
+}
+
 fn between(low: F64, high: F64) -> Number {
-  var number = exact(low)
-  number.copies[5] = high
-  number.is_exact = false
-  number
+  var values = [low; 8]
+  values[5] = high
+  with_copies(values)
 }
 
 fn shown(low: F64, high: F64) -> Text { "{between(low, high)}" }

@@ -1,5 +1,5 @@
 import random
-import ../tests/fractions { edge_floats, random_float }
+import ../tests/fractions { edge_floats, random_copies }
 
 fn check_same(fast: Rounded, plain: Rounded) {
   expect fast.copies.map(x => x.bits()) == plain.copies.map(x => x.bits())
@@ -12,17 +12,6 @@ fn check_operations(a: Copies, b: Copies, bits: u64) {
   check_same(product(a, b, bits), round(bits, k => bracket.product(a[k], b[k])))
   check_same(quotient(a, b, bits), round(bits, k => bracket.quotient(a[k], b[k])))
   check_same(square_root(a, bits), round(bits, k => bracket.square_root(a[k])))
-}
-
-// Returns copies that are mostly the same float or its neighbor, and sometimes unrelated.
-fn random_copies(edit rng: random.Rng) -> Copies {
-  var found = [random_float(edit rng); copy_count]
-  for _ in 0..rng.below(5) {
-    k = rng.below(copy_count)
-    found[k] = if rng.chance(0.8) { found[k].nextafter(0.0) } else { random_float(edit rng) }
-  }
-
-  found
 }
 
 test "vector arithmetic gives the same copies as the brackets do" (seed: u64) {

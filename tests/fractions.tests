@@ -84,6 +84,17 @@ pub fn random_float(edit rng: random.Rng) -> F64 {
   if rng.chance(0.5) { magnitude } else { -magnitude }
 }
 
+// Returns copies that are mostly the same float or its neighbor, and sometimes unrelated.
+pub fn random_copies(edit rng: random.Rng) -> [F64; 8] {
+  var found = [random_float(edit rng); 8]
+  for _ in 0..rng.below(5) {
+    k = rng.below(8)
+    found[k] = if rng.chance(0.8) { found[k].nextafter(0.0) } else { random_float(edit rng) }
+  }
+
+  found
+}
+
 // Returns the value of a printed number, the worth of its last digit, and its count of digits.
 pub fn read_printed(text: Str) -> (Fraction, Fraction, Int) {
   (mantissa, power) = text.cut('e')
