@@ -79,13 +79,15 @@ pub fn Verdict.report(self) -> Text { @history.appended_to("{self}") }
 // Lets each copy follow its own vote, so that an unstable choice costs the digits on which the two
 // numbers differ. A number that no copy chose doesn't pass on its warnings.
 pub fn Verdict.choose(self, if_yes: Number, if_no: Number) -> Number {
-  claim result.inherits(@history)
   claim every i in 0..8 {
-    if @votes[i] {
-      identical(result.copies[i], if_yes.copies[i]) and result.inherits(if_yes.history)
-    } else {
-      identical(result.copies[i], if_no.copies[i]) and result.inherits(if_no.history)
-    }
+    identical(result.copies[i], if @votes[i] { if_yes.copies[i] } else { if_no.copies[i] })
+  }
+
+  claim every warning: Warning {
+    result.history.has(warning)
+      == (@history.has(warning)
+        or (@votes.has(true) and if_yes.history.has(warning))
+        or (@votes.has(false) and if_no.history.has(warning)))
   }
 
   select(@votes, if_yes, if_no).after(self)
@@ -94,7 +96,7 @@ pub fn Verdict.choose(self, if_yes: Number, if_no: Number) -> Number {
 // Returns this number with the warnings of a comparison that it depends on, such as the one that
 // chose a branch or ended a loop.
 pub fn Number.after(self, verdict: Verdict) -> Number {
-  claim result.inherits(@history) and result.inherits(verdict.history)
+  claim result.has_just(@history, verdict.history)
   claim identical(result.copies, @copies)
 
   Number { ..self, history: @history.union(verdict.history) }
@@ -102,14 +104,14 @@ pub fn Number.after(self, verdict: Verdict) -> Number {
 
 // A close call isn't trouble for `min` and `max`, since either choice gives much the same value.
 pub fn Number.min(self, other: Number) -> Number {
-  claim result.inherits(@history) and result.inherits(other.history)
+  claim result.has_just(@history, other.history)
 
   chosen = select(vote(self, other, (a, b) => a <= b or a.is_nan()), self, other)
   Number { ..chosen, history: @history.union(other.history) }
 }
 
 pub fn Number.max(self, other: Number) -> Number {
-  claim result.inherits(@history) and result.inherits(other.history)
+  claim result.has_just(@history, other.history)
 
   chosen = select(vote(self, other, (a, b) => a >= b or a.is_nan()), self, other)
   Number { ..chosen, history: @history.union(other.history) }

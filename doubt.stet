@@ -107,7 +107,7 @@ pub Number is Shown {
 pub fn Number.report(self) -> Text { @history.appended_to("{self}") }
 
 pub fn Number.plus(self, other: Number, label: Str = "") -> Number uses RandomBits {
-  claim result.inherits(@history) and result.inherits(other.history)
+  claim result.descends_from(self, other, label)
 
   var sum = derive(self, other, arithmetic.sum(@copies, other.copies, RandomBits.next()), label)
   if is_severe_cancellation(self, other, sum) { sum.history.add(:cancellation, label) }
@@ -115,13 +115,16 @@ pub fn Number.plus(self, other: Number, label: Str = "") -> Number uses RandomBi
 }
 
 pub fn Number.minus(self, other: Number, label: Str = "") -> Number uses RandomBits {
-  claim result.inherits(@history) and result.inherits(other.history)
+  claim result.descends_from(self, other, label)
 
   @plus(other.negated(), label)
 }
 
 pub fn Number.times(self, other: Number, label: Str = "") -> Number uses RandomBits {
-  claim result.inherits(@history) and result.inherits(other.history)
+  claim result.descends_from(self, other, label)
+  claim if @is_noise() and other.is_noise() {
+    result.history.has(Warning { trouble: :product_of_noise, label })
+  }
 
   rounded = arithmetic.product(@copies, other.copies, RandomBits.next())
   var product = derive(self, other, rounded, label)
@@ -133,7 +136,7 @@ pub fn Number.times(self, other: Number, label: Str = "") -> Number uses RandomB
 }
 
 pub fn Number.over(self, divisor: Number, label: Str = "") -> Number uses RandomBits {
-  claim result.inherits(@history) and result.inherits(divisor.history)
+  claim result.descends_from(self, divisor, label)
   claim if divisor.is_noise() {
     result.history.has(Warning { trouble: :division_by_noise, label })
   }
@@ -150,29 +153,40 @@ pub fn Number.over(self, divisor: Number, label: Str = "") -> Number uses Random
 }
 
 pub fn Number.negated(self) -> Number {
-  claim result.inherits(@history)
+  claim result.has_just(@history, @history)
 
   Number { ..self, copies: copies.map(@copies, x => -x) }
 }
 
 pub fn Number.abs(self) -> Number {
-  claim result.inherits(@history)
+  claim result.has_just(@history, @history)
 
   Number { ..self, copies: copies.map(@copies, x => x.abs()) }
 }
 
 fn Number.is_exact_zero(self) -> Bool { @is_exact and @copies[0] == 0.0 }
 
-spec fn Number.inherits(self, source: Warnings) -> Bool {
+// A result has all its operands' warnings, and any other has the operation's own label.
+spec fn Number.descends_from(self, a: Number, b: Number, label: Str) -> Bool {
   every warning: Warning {
-    if source.has(warning) { @history.has(warning) }
+    if a.history.has(warning) or b.history.has(warning) {
+      @history.has(warning)
+    } else {
+      not @history.has(warning) or warning.label == label
+    }
+  }
+}
+
+spec fn Number.has_just(self, first: Warnings, second: Warnings) -> Bool {
+  every warning: Warning {
+    @history.has(warning) == (first.has(warning) or second.has(warning))
   }
 }
 
 // Makes the result of an operation on a and b, with their warnings and those that any operation can
 // cause.
 fn derive(a: Number, b: Number, rounded: Rounded, label: Str) -> Number {
-  claim result.inherits(a.history) and result.inherits(b.history)
+  claim result.descends_from(a, b, label)
 
   var history = a.history.union(b.history)
   if rounded.underflowed { history.add(:underflow, label) }

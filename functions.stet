@@ -3,7 +3,10 @@
 part of doubt
 
 pub fn Number.sqrt(self, label: Str = "") -> Number uses RandomBits {
-  claim result.inherits(@history)
+  claim result.descends_from(self, self, label)
+  claim if @is_noise() {
+    result.history.has(Warning { trouble: :function_of_noise, label })
+  }
 
   var root = derive(self, self, arithmetic.square_root(@copies, RandomBits.next()), label)
   if @is_noise() { root.history.add(:function_of_noise, label) }
@@ -11,7 +14,10 @@ pub fn Number.sqrt(self, label: Str = "") -> Number uses RandomBits {
 }
 
 pub fn Number.pow(self, exponent: Number, label: Str = "") -> Number uses RandomBits {
-  claim result.inherits(@history) and result.inherits(exponent.history)
+  claim result.descends_from(self, exponent, label)
+  claim if @is_noise() {
+    result.history.has(Warning { trouble: :function_of_noise, label })
+  }
 
   bits = RandomBits.next()
   rounded = copies.round(bits, index => elementary.pow(@copies[index], exponent.copies[index]))
@@ -21,7 +27,10 @@ pub fn Number.pow(self, exponent: Number, label: Str = "") -> Number uses Random
 }
 
 pub fn Number.ln(self, label: Str = "") -> Number uses RandomBits {
-  claim result.inherits(@history)
+  claim result.descends_from(self, self, label)
+  claim if @is_noise() {
+    result.history.has(Warning { trouble: :function_of_noise, label })
+  }
 
   var logarithm = @apply(elementary.ln, label)
   if @is_noise() { logarithm.history.add(:function_of_noise, label) }
@@ -31,25 +40,25 @@ pub fn Number.ln(self, label: Str = "") -> Number uses RandomBits {
 // Unlike those above, the rest are smooth around zero, so noise there does them no harm.
 
 pub fn Number.exp(self, label: Str = "") -> Number uses RandomBits {
-  claim result.inherits(@history)
+  claim result.descends_from(self, self, label)
 
   @apply(elementary.exp, label)
 }
 
 pub fn Number.sin(self, label: Str = "") -> Number uses RandomBits {
-  claim result.inherits(@history)
+  claim result.descends_from(self, self, label)
 
   @apply(elementary.sin, label)
 }
 
 pub fn Number.cos(self, label: Str = "") -> Number uses RandomBits {
-  claim result.inherits(@history)
+  claim result.descends_from(self, self, label)
 
   @apply(elementary.cos, label)
 }
 
 pub fn Number.atan(self, label: Str = "") -> Number uses RandomBits {
-  claim result.inherits(@history)
+  claim result.descends_from(self, self, label)
 
   @apply(elementary.atan, label)
 }

@@ -1,4 +1,4 @@
-import doubt { Number, RandomBits, Seeded, Trouble, Warning, exact }
+import doubt { Number, RandomBits, Seeded, Trouble, Warning, exact, with_copies }
 
 with RandomBits = Seeded(1)
 
@@ -83,27 +83,107 @@ test "a report has each warning once, with its label" {
   expect gap.over(exact(0)).report() == "Infinity (severe cancellation in gap; division by zero)"
 }
 
-type Slot = Int where 0 <= it < 4
-type Operation = plus | minus | times | over | sqrt | negated | abs | spoil
+test "trouble in any one copy is reported" {
+  k = each(0..8)
+  (odd, operand, expected) = each(
+    (1e200, 1e-200, Trouble.overflow),
+    (1e-200, 1e200, Trouble.underflow),
+    (F64.infinity(), F64.infinity(), Trouble.undefined),
+  )
 
-data Step { operation: Operation, left: Slot, right: Slot, target: Slot }
+  var values = [1.0; 8]
+  values[k] = odd
+  expect troubles(with_copies(values).over(exact(operand))) == [expected]
+}
+
+test "a cancellation in any one copy is reported" {
+  var values = [1.0; 8]
+  values[each(0..8)] = 1.0009
+  expect troubles(with_copies(values).minus(exact(1.00091))) == [:cancellation]
+}
+
+type Slot = Int where 0 <= it < 6
+
+type Operation =
+  | plus
+  | minus
+  | times
+  | over
+  | sqrt
+  | pow
+  | exp
+  | ln
+  | sin
+  | cos
+  | atan
+  | negated
+  | abs
+  | min
+  | max
+  | choose
+  | after
+  | spoil
+
+// `choose` and `after` use a comparison of the last two slots.
+data Step { operation: Operation, left: Slot, right: Slot, target: Slot, low: Slot, high: Slot }
+
+// Returns a step's result, and the warnings that it should have inherited.
+fn Step.run(self, slots: [Number; 6], label: Str) -> (Number, List<Warning>) {
+  (a, b) = (slots[@left], slots[@right])
+  (one, both) = (a.warnings(), a.warnings() + b.warnings())
+  verdict = slots[@low].less_than(slots[@high], "comparison before {label}")
+  match @operation {
+    :plus => (a.plus(b, label), both)
+    :minus => (a.minus(b, label), both)
+    :times => (a.times(b, label), both)
+    :over => (a.over(b, label), both)
+    :sqrt => (a.sqrt(label), one)
+    :pow => (a.pow(b, label), both)
+    :exp => (a.exp(label), one)
+    :ln => (a.ln(label), one)
+    :sin => (a.sin(label), one)
+    :cos => (a.cos(label), one)
+    :atan => (a.atan(label), one)
+    :negated => (a.negated(), one)
+    :abs => (a.abs(), one)
+    :min => (a.min(b), both)
+    :max => (a.max(b), both)
+    :choose => {
+      chosen = match verdict.answer() {
+        :yes => one
+        :no => b.warnings()
+        :unstable => both
+      }
+
+      (verdict.choose(a, b), chosen + verdict.warnings())
+    }
+    :after => (a.after(verdict), one + verdict.warnings())
+    :spoil => (third().minus(exact(0.3333333), label), List<Warning>())
+  }
+}
+
+// The warning for noise that NOTES.md says an operation gives.
+table trouble_with_noise(operation: Operation, a_is_noise: Bool, b_is_noise: Bool) -> Trouble? {
+  :times               | true | true => :product_of_noise
+  :over                | _    | true => :division_by_noise
+  :sqrt or :ln or :pow | true | _    => :function_of_noise
+  _                    | _    | _    => none
+}
 
 test "a result has its operands' warnings, and otherwise only its own" (steps: List<Step>) {
-  var slots = [exact(0), third(), noise(), exact(1e200)]
+  gap = third().minus(exact(0.333333), "gap")
+  var slots = [exact(0), third(), noise(), exact(1e200), gap, exact(-1).over(exact(0), "pole")]
   for index, step in steps {
-    (a, b, label) = (slots[step.left], slots[step.right], "step {index}")
-    (found, sources) = match step.operation {
-      :plus => (a.plus(b, label), a.warnings() + b.warnings())
-      :minus => (a.minus(b, label), a.warnings() + b.warnings())
-      :times => (a.times(b, label), a.warnings() + b.warnings())
-      :over => (a.over(b, label), a.warnings() + b.warnings())
-      :sqrt => (a.sqrt(label), a.warnings())
-      :negated => (a.negated(), a.warnings())
-      :abs => (a.abs(), a.warnings())
-      :spoil => (third().minus(exact(0.3333333), label), List<Warning>())
-    }
-
+    label = "step {index}"
+    (found, sources) = step.run(slots, label)
     expect Set.of(found.warnings().filter(warning => warning.label != label)) == Set.of(sources)
+
+    own = found.warnings().filter(warning => warning.label == label).map(warning => warning.trouble)
+    expect own.first_where(trouble => trouble.name.ends_with("_noise")) == trouble_with_noise(
+      step.operation,
+      slots[step.left].is_noise(),
+      slots[step.right].is_noise(),
+    )
     slots[step.target] = found
   }
 }
