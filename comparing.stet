@@ -83,6 +83,12 @@ pub fn Verdict.choose(self, if_yes: Number, if_no: Number) -> Number {
     identical(result.copies[i], if @votes[i] { if_yes.copies[i] } else { if_no.copies[i] })
   }
 
+  claim result.is_exact == match @answer() {
+    :yes => if_yes.is_exact
+    :no => if_no.is_exact
+    :unstable => false
+  }
+
   claim every warning: Warning {
     result.history.has(warning)
       == (@history.has(warning)
@@ -97,7 +103,7 @@ pub fn Verdict.choose(self, if_yes: Number, if_no: Number) -> Number {
 // chose a branch or ended a loop.
 pub fn Number.after(self, verdict: Verdict) -> Number {
   claim result.has_just(@history, verdict.history)
-  claim identical(result.copies, @copies)
+  claim identical(result.copies, @copies) and result.is_exact == @is_exact
 
   Number { ..self, history: @history.union(verdict.history) }
 }
@@ -105,6 +111,11 @@ pub fn Number.after(self, verdict: Verdict) -> Number {
 // A close call isn't trouble for `min` and `max`, since either choice gives much the same value.
 pub fn Number.min(self, other: Number) -> Number {
   claim result.has_just(@history, other.history)
+  claim every i in 0..8 {
+    (x, a, b) = (result.copies[i], @copies[i], other.copies[i])
+    (identical(x, a) or identical(x, b))
+      and if a.is_nan() or b.is_nan() { x.is_nan() } else { x <= a and x <= b }
+  }
 
   chosen = select(vote(self, other, (a, b) => a <= b or a.is_nan()), self, other)
   Number { ..chosen, history: @history.union(other.history) }
@@ -112,6 +123,11 @@ pub fn Number.min(self, other: Number) -> Number {
 
 pub fn Number.max(self, other: Number) -> Number {
   claim result.has_just(@history, other.history)
+  claim every i in 0..8 {
+    (x, a, b) = (result.copies[i], @copies[i], other.copies[i])
+    (identical(x, a) or identical(x, b))
+      and if a.is_nan() or b.is_nan() { x.is_nan() } else { x >= a and x >= b }
+  }
 
   chosen = select(vote(self, other, (a, b) => a >= b or a.is_nan()), self, other)
   Number { ..chosen, history: @history.union(other.history) }

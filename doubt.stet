@@ -45,6 +45,10 @@ pub type Number {
 
 // Takes a float at its binary value, as if it had no error.
 pub fn exact(value: F64) -> Number {
+  claim every i in 0..8 { identical(result.copies[i], value) }
+  claim result.is_exact == value.is_finite()
+  claim every warning: Warning { not result.history.has(warning) }
+
   Number { copies: [value; copy_count], is_exact: value.is_finite(), history: Warnings.empty() }
 }
 
@@ -154,12 +158,16 @@ pub fn Number.over(self, divisor: Number, label: Str = "") -> Number uses Random
 
 pub fn Number.negated(self) -> Number {
   claim result.has_just(@history, @history)
+  claim every i in 0..8 { identical(result.copies[i], -@copies[i]) }
+  claim result.is_exact == @is_exact
 
   Number { ..self, copies: copies.map(@copies, x => -x) }
 }
 
 pub fn Number.abs(self) -> Number {
   claim result.has_just(@history, @history)
+  claim every i in 0..8 { identical(result.copies[i], @copies[i].abs()) }
+  claim result.is_exact == @is_exact
 
   Number { ..self, copies: copies.map(@copies, x => x.abs()) }
 }
