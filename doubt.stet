@@ -16,6 +16,7 @@ import ./src/copies { Rounded, copy_count }
 import ./src/decimal_text
 import ./src/digits { Extent }
 import ./src/elementary
+import ./src/rules
 import ./src/warnings { Warnings }
 
 pub type Trouble = warnings.Trouble
@@ -112,6 +113,15 @@ pub fn Number.report(self) -> Text { @history.appended_to("{self}") }
 
 pub fn Number.plus(self, other: Number, label: Str = "") -> Number uses RandomBits {
   claim result.descends_from(self, other, label)
+  claim every i in 0..8 {
+    if rules.is_exact_sum(@copies[i], other.copies[i]) {
+      identical(result.copies[i], @copies[i] + other.copies[i])
+    }
+  }
+
+  claim if every i in 0..8 { rules.is_exact_sum(@copies[i], other.copies[i]) } {
+    result.is_exact == (@is_exact and other.is_exact)
+  }
 
   var sum = derive(self, other, arithmetic.sum(@copies, other.copies, RandomBits.next()), label)
   if is_severe_cancellation(self, other, sum) { sum.history.add(:cancellation, label) }
@@ -120,6 +130,19 @@ pub fn Number.plus(self, other: Number, label: Str = "") -> Number uses RandomBi
 
 pub fn Number.minus(self, other: Number, label: Str = "") -> Number uses RandomBits {
   claim result.descends_from(self, other, label)
+  claim every i in 0..8 {
+    if rules.is_exact_sum(@copies[i], -other.copies[i]) {
+      identical(result.copies[i], @copies[i] - other.copies[i])
+    }
+  }
+
+  claim if every i in 0..8 { rules.is_exact_sum(@copies[i], -other.copies[i]) } {
+    result.is_exact == (@is_exact and other.is_exact)
+  }
+
+  prove every i in 0..8 {
+    identical(@copies[i] - other.copies[i], @copies[i] + -other.copies[i])
+  }
 
   @plus(other.negated(), label)
 }
@@ -128,6 +151,11 @@ pub fn Number.times(self, other: Number, label: Str = "") -> Number uses RandomB
   claim result.descends_from(self, other, label)
   claim if @is_noise() and other.is_noise() {
     result.history.has(Warning { trouble: :product_of_noise, label })
+  }
+
+  claim if every i in 0..8 { rules.is_exact_product(@copies[i], other.copies[i]) } {
+    (result.is_exact or not @is_exact or not other.is_exact)
+      and every i in 0..8 { identical(result.copies[i], @copies[i] * other.copies[i]) }
   }
 
   rounded = arithmetic.product(@copies, other.copies, RandomBits.next())
@@ -143,6 +171,11 @@ pub fn Number.over(self, divisor: Number, label: Str = "") -> Number uses Random
   claim result.descends_from(self, divisor, label)
   claim if divisor.is_noise() {
     result.history.has(Warning { trouble: :division_by_noise, label })
+  }
+
+  claim if every i in 0..8 { rules.is_exact_quotient(@copies[i], divisor.copies[i]) } {
+    (result.is_exact or not @is_exact or not divisor.is_exact)
+      and every i in 0..8 { identical(result.copies[i], @copies[i] / divisor.copies[i]) }
   }
 
   rounded = arithmetic.quotient(@copies, divisor.copies, RandomBits.next())

@@ -8,6 +8,11 @@ pub fn Number.sqrt(self, label: Str = "") -> Number uses RandomBits {
     result.history.has(Warning { trouble: :function_of_noise, label })
   }
 
+  claim if every i in 0..8 { rules.is_exact_root(@copies[i]) } {
+    result.is_exact == @is_exact
+      and every i in 0..8 { identical(result.copies[i], @copies[i].sqrt()) }
+  }
+
   var root = derive(self, self, arithmetic.square_root(@copies, RandomBits.next()), label)
   if @is_noise() { root.history.add(:function_of_noise, label) }
   root

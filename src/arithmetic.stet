@@ -5,8 +5,15 @@ must not panic
 
 import ./bracket
 import ./copies { Copies, Rounded, copy_count, round }
+import ./rules
 
 pub simd fn sum(a: Copies, b: Copies, bits: u64) -> Rounded {
+  claim every k in 0..copy_count {
+    if rules.is_exact_sum(a[k], b[k]) { identical(result.copies[k], a[k] + b[k]) }
+  }
+
+  claim if every k in 0..copy_count { rules.is_exact_sum(a[k], b[k]) } { result.is_exact }
+
   var nearest = [0.0; copy_count], errors = [0.0; copy_count]
   for k in 0..copy_count {
     // This is Knuth's TwoSum.
@@ -19,6 +26,10 @@ pub simd fn sum(a: Copies, b: Copies, bits: u64) -> Rounded {
 }
 
 pub simd fn product(a: Copies, b: Copies, bits: u64) -> Rounded {
+  claim if every k in 0..copy_count { rules.is_exact_product(a[k], b[k]) } {
+    result.is_exact and every k in 0..copy_count { identical(result.copies[k], a[k] * b[k]) }
+  }
+
   var nearest = [0.0; copy_count], errors = [0.0; copy_count]
   for k in 0..copy_count {
     nearest[k] = a[k] * b[k]
@@ -29,20 +40,40 @@ pub simd fn product(a: Copies, b: Copies, bits: u64) -> Rounded {
 }
 
 pub simd fn quotient(a: Copies, b: Copies, bits: u64) -> Rounded {
+  claim if every k in 0..copy_count { rules.is_exact_quotient(a[k], b[k]) } {
+    result.is_exact and every k in 0..copy_count { identical(result.copies[k], a[k] / b[k]) }
+  }
+
   var nearest = [0.0; copy_count], errors = [0.0; copy_count]
   for k in 0..copy_count {
     nearest[k] = a[k] / b[k]
     errors[k] = b[k].mul_add(-nearest[k], a[k]) / b[k]
   }
 
+  prove every k in 0..copy_count {
+    if rules.is_exact_quotient(a[k], b[k]) { errors[k] == 0.0 }
+  } by {
+    exact_quotient_has_no_error(a[k], b[k])
+  }
+
   round_ordinary(a, b, nearest, errors, bits) else round(bits, k => bracket.quotient(a[k], b[k]))
 }
 
 pub simd fn square_root(a: Copies, bits: u64) -> Rounded {
+  claim if every k in 0..copy_count { rules.is_exact_root(a[k]) } {
+    result.is_exact and every k in 0..copy_count { identical(result.copies[k], a[k].sqrt()) }
+  }
+
   var nearest = [0.0; copy_count], errors = [0.0; copy_count]
   for k in 0..copy_count {
     nearest[k] = a[k].sqrt()
     errors[k] = nearest[k].mul_add(-nearest[k], a[k]) / (2.0 * nearest[k])
+  }
+
+  prove every k in 0..copy_count {
+    if rules.is_exact_root(a[k]) { errors[k] == 0.0 }
+  } by {
+    exact_root_has_no_error(a[k])
   }
 
   round_ordinary(a, a, nearest, errors, bits) else round(bits, k => bracket.square_root(a[k]))
@@ -60,6 +91,22 @@ inline fn round_ordinary(
   errors: Copies,
   bits: u64,
 ) -> Rounded? {
+  claim if result is some(rounded) {
+    every k in 0..copy_count {
+      if errors[k] == 0.0 { identical(rounded.copies[k], nearest[k]) }
+    }
+  }
+
+  claim if result is some(rounded) {
+    rounded.is_exact == every k in 0..copy_count { errors[k] == 0.0 }
+  }
+
+  claim if every k in 0..copy_count {
+    is_ordinary(a[k]) and is_ordinary(b[k]) and errors[k] == 0.0
+  } {
+    result is not none
+  }
+
   var unusual: u64 = 0, inexact: u64 = 0
   for k in 0..copy_count {
     unusual |= if is_ordinary(a[k]) & is_ordinary(b[k]) & (not errors[k].is_nan()) { 0 } else { 1 }
@@ -95,4 +142,12 @@ pub fn shrinks(term: Copies, total: Copies, factor: F64) -> Bool {
   }
 
   has_shrunk
+}
+
+proof fn exact_quotient_has_no_error(a: F64, b: F64) {
+  claim if rules.is_exact_quotient(a, b) { b.mul_add(-(a / b), a) / b == 0.0 }
+}
+
+proof fn exact_root_has_no_error(a: F64) {
+  claim if rules.is_exact_root(a) { a.sqrt().mul_add(-a.sqrt(), a) / (2.0 * a.sqrt()) == 0.0 }
 }

@@ -6,6 +6,11 @@ must not panic
 // finite. `position` says where the true result is, from 0 at `below` to 1 at `above`.
 pub data Bracket { below: F64, above: F64, position: F64 }
 
+// Whether x is an end of the bracket, or the float next to the lower one.
+pub spec fn Bracket.offers(self, x: F64) -> Bool {
+  identical(x, @below) or identical(x, @below.nextafter(@above)) or identical(x, @above)
+}
+
 pub fn exactly(value: F64) -> Bracket { Bracket { below: value, above: value, position: 0.0 } }
 
 // The true result is `nearest + error * 2^scale`. The scale is separate because the error of a tiny

@@ -44,6 +44,24 @@ const coin_masks: [u64; copy_count] = [1, 2, 4, 8, 16, 32, 0, 0]
 
 // Rounds each copy to a float in its bracket.
 pub fn round(bits: u64, bracket_of: pure fn(Index) -> Bracket) -> Rounded {
+  claim every i in 0..copy_count { bracket_of(i).offers(result.copies[i]) }
+
+  // A copy that needs no rounding is left alone, whatever happens to the others.
+  claim every i in 0..copy_count {
+    if identical(bracket_of(i).below, bracket_of(i).above) {
+      identical(result.copies[i], bracket_of(i).below)
+    }
+  }
+
+  spec rounds = any i in 0..copy_count { bracket_of(i).below < bracket_of(i).above }
+
+  claim if rounds {
+    any i in 0..copy_count { result.copies[i] != result.copies[0] }
+  }
+
+  claim result.is_finite == every i in 0..copy_count { result.copies[i].is_finite() }
+  claim result.is_exact == (result.is_finite and not rounds)
+
   var brackets = [bracket.exactly(0.0); copy_count]
   for index in 0..copy_count { brackets[index] = bracket_of(index) }
 
@@ -61,11 +79,7 @@ pub fn round(bits: u64, bracket_of: pure fn(Index) -> Bracket) -> Rounded {
 }
 
 fn choose_copies(bits: u64, brackets: [Bracket; copy_count]) -> Copies {
-  claim every i in 0..copy_count {
-    identical(result[i], brackets[i].below)
-      or identical(result[i], brackets[i].below.nextafter(brackets[i].above))
-      or identical(result[i], brackets[i].above)
-  }
+  claim every i in 0..copy_count { brackets[i].offers(result[i]) }
 
   // A rounding always shows.
   claim if brackets.any(ends => ends.below < ends.above) {

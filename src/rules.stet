@@ -1,0 +1,25 @@
+// The terms in which claims state the rules of rounding. They use only a float's own operations,
+// and none of the code that they judge.
+
+// Each of the next four checks a float's answer by undoing the operation, and so accepts every
+// exact one. `mul_add` doesn't round its product. The last three cover only operands of moderate
+// size, since a smaller remainder could be rounded to zero.
+
+pub spec fn is_exact_sum(a: F64, b: F64) -> Bool {
+  sum = a + b
+  sum.is_finite() and sum - a == b and sum - b == a
+}
+
+pub spec fn is_exact_product(a: F64, b: F64) -> Bool {
+  is_moderate(a) and is_moderate(b) and (a * b).is_finite() and a.mul_add(b, -(a * b)) == 0.0
+}
+
+pub spec fn is_exact_quotient(a: F64, b: F64) -> Bool {
+  is_moderate(a) and is_moderate(b) and (a / b).is_finite() and b.mul_add(-(a / b), a) == 0.0
+}
+
+pub spec fn is_exact_root(a: F64) -> Bool {
+  is_moderate(a) and a > 0.0 and a.sqrt().mul_add(-a.sqrt(), a) == 0.0
+}
+
+spec fn is_moderate(x: F64) -> Bool { x == 0.0 or 1e-120 <= x.abs() <= 1e120 }
