@@ -12,7 +12,7 @@ must only panic explicitly
 import random
 import ./src/arithmetic
 import ./src/bracket { Bracket }
-import ./src/copies { Rounded, copy_count }
+import ./src/copies { Index, Rounded, copy_count }
 import ./src/decimal_text
 import ./src/digits { Extent }
 import ./src/elementary
@@ -62,6 +62,9 @@ pub BadDecimal is Shown {
 // Reads a decimal such as "0.1" or "-6.02e23", and rounds it like any other result. So where
 // `exact(0.1)` is the float nearest to a tenth, `parse("0.1")` knows that it's only near.
 pub fn parse(text: Str, label: Str = "") -> Number fails BadDecimal uses RandomBits {
+  claim fails == (text.to_float() is none)
+  claim if succeeds and text.to_float() is some(plain) { result.stays_near(_ => plain, true) }
+
   ends = decimal_text.read(text) else fail BadDecimal { text }
   rounded = copies.round(RandomBits.next(), _ => ends)
   var history = Warnings.empty()
@@ -113,6 +116,7 @@ pub fn Number.report(self) -> Text { @history.appended_to("{self}") }
 
 pub fn Number.plus(self, other: Number, label: Str = "") -> Number uses RandomBits {
   claim result.descends_from(self, other, label)
+  claim result.stays_near(i => @copies[i] + other.copies[i], @is_exact and other.is_exact)
   claim every i in 0..8 {
     if rules.is_exact_sum(@copies[i], other.copies[i]) {
       identical(result.copies[i], @copies[i] + other.copies[i])
@@ -130,6 +134,7 @@ pub fn Number.plus(self, other: Number, label: Str = "") -> Number uses RandomBi
 
 pub fn Number.minus(self, other: Number, label: Str = "") -> Number uses RandomBits {
   claim result.descends_from(self, other, label)
+  claim result.stays_near(i => @copies[i] - other.copies[i], @is_exact and other.is_exact)
   claim every i in 0..8 {
     if rules.is_exact_sum(@copies[i], -other.copies[i]) {
       identical(result.copies[i], @copies[i] - other.copies[i])
@@ -149,6 +154,7 @@ pub fn Number.minus(self, other: Number, label: Str = "") -> Number uses RandomB
 
 pub fn Number.times(self, other: Number, label: Str = "") -> Number uses RandomBits {
   claim result.descends_from(self, other, label)
+  claim result.stays_near(i => @copies[i] * other.copies[i], @is_exact and other.is_exact)
   claim if @is_noise() and other.is_noise() {
     result.history.has(Warning { trouble: :product_of_noise, label })
   }
@@ -169,6 +175,7 @@ pub fn Number.times(self, other: Number, label: Str = "") -> Number uses RandomB
 
 pub fn Number.over(self, divisor: Number, label: Str = "") -> Number uses RandomBits {
   claim result.descends_from(self, divisor, label)
+  claim result.stays_near(i => @copies[i] / divisor.copies[i], @is_exact and divisor.is_exact)
   claim if divisor.is_noise() {
     result.history.has(Warning { trouble: :division_by_noise, label })
   }
@@ -206,6 +213,19 @@ pub fn Number.abs(self) -> Number {
 }
 
 fn Number.is_exact_zero(self) -> Bool { @is_exact and @copies[0] == 0.0 }
+
+// Each copy is what plain floats give, or next to it, and an exact result's haven't moved. If a
+// finite result of exact operands isn't exact, its copies differ.
+spec fn Number.stays_near(self, plain: pure fn(Index) -> F64, has_exact_operands: Bool) -> Bool {
+  (every i in 0..8 { rules.is_beside(@copies[i], plain(i)) })
+    and if @is_exact {
+      every i in 0..8 { identical(@copies[i], plain(i)) and plain(i).is_finite() }
+    } else if has_exact_operands {
+      any i in 0..8 { @copies[i] != @copies[0] or not plain(i).is_finite() }
+    } else {
+      true
+    }
+}
 
 // A result has all its operands' warnings, and any other has the operation's own label.
 spec fn Number.descends_from(self, a: Number, b: Number, label: Str) -> Bool {

@@ -4,6 +4,7 @@ part of doubt
 
 pub fn Number.sqrt(self, label: Str = "") -> Number uses RandomBits {
   claim result.descends_from(self, self, label)
+  claim result.stays_near(i => @copies[i].sqrt(), @is_exact)
   claim if @is_noise() {
     result.history.has(Warning { trouble: :function_of_noise, label })
   }

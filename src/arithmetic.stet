@@ -8,6 +8,7 @@ import ./copies { Copies, Rounded, copy_count, round }
 import ./rules
 
 pub simd fn sum(a: Copies, b: Copies, bits: u64) -> Rounded {
+  claim result.stays_near(k => a[k] + b[k])
   claim every k in 0..copy_count {
     if rules.is_exact_sum(a[k], b[k]) { identical(result.copies[k], a[k] + b[k]) }
   }
@@ -22,10 +23,15 @@ pub simd fn sum(a: Copies, b: Copies, bits: u64) -> Rounded {
     errors[k] = (a[k] - (nearest[k] - b_part)) + (b[k] - b_part)
   }
 
+  prove every k in 0..copy_count {
+    if rules.is_exact_sum(a[k], b[k]) { errors[k] == 0.0 }
+  }
+
   round_ordinary(a, b, nearest, errors, bits) else round(bits, k => bracket.sum(a[k], b[k]))
 }
 
 pub simd fn product(a: Copies, b: Copies, bits: u64) -> Rounded {
+  claim result.stays_near(k => a[k] * b[k])
   claim if every k in 0..copy_count { rules.is_exact_product(a[k], b[k]) } {
     result.is_exact and every k in 0..copy_count { identical(result.copies[k], a[k] * b[k]) }
   }
@@ -40,6 +46,7 @@ pub simd fn product(a: Copies, b: Copies, bits: u64) -> Rounded {
 }
 
 pub simd fn quotient(a: Copies, b: Copies, bits: u64) -> Rounded {
+  claim result.stays_near(k => a[k] / b[k])
   claim if every k in 0..copy_count { rules.is_exact_quotient(a[k], b[k]) } {
     result.is_exact and every k in 0..copy_count { identical(result.copies[k], a[k] / b[k]) }
   }
@@ -60,6 +67,7 @@ pub simd fn quotient(a: Copies, b: Copies, bits: u64) -> Rounded {
 }
 
 pub simd fn square_root(a: Copies, bits: u64) -> Rounded {
+  claim result.stays_near(k => a[k].sqrt())
   claim if every k in 0..copy_count { rules.is_exact_root(a[k]) } {
     result.is_exact and every k in 0..copy_count { identical(result.copies[k], a[k].sqrt()) }
   }
@@ -82,8 +90,8 @@ pub simd fn square_root(a: Copies, bits: u64) -> Rounded {
 // With operands in this range, neither a result nor its error can overflow or underflow.
 inline fn is_ordinary(x: F64) -> Bool { (x.abs() <= 1e120) & ((x.abs() >= 1e-120) | (x == 0.0)) }
 
-// Returns none if the operation needs more care: an operand isn't ordinary, an error is NaN (as
-// after a division by zero), or the copies all land on one float.
+// Returns none if the operation needs more care: an operand isn't ordinary, a result isn't finite,
+// an error is NaN (as for the root of zero), or the copies all land on one float.
 inline fn round_ordinary(
   a: Copies,
   b: Copies,
@@ -91,6 +99,7 @@ inline fn round_ordinary(
   errors: Copies,
   bits: u64,
 ) -> Rounded? {
+  claim if result is some(rounded) { rounded.stays_near(k => nearest[k]) }
   claim if result is some(rounded) {
     every k in 0..copy_count {
       if errors[k] == 0.0 { identical(rounded.copies[k], nearest[k]) }
@@ -102,14 +111,22 @@ inline fn round_ordinary(
   }
 
   claim if every k in 0..copy_count {
-    is_ordinary(a[k]) and is_ordinary(b[k]) and errors[k] == 0.0
+    is_ordinary(a[k]) and is_ordinary(b[k]) and nearest[k].is_finite() and errors[k] == 0.0
   } {
     result is not none
   }
 
   var unusual: u64 = 0, inexact: u64 = 0
   for k in 0..copy_count {
-    unusual |= if is_ordinary(a[k]) & is_ordinary(b[k]) & (not errors[k].is_nan()) { 0 } else { 1 }
+    unusual |= if is_ordinary(a[k])
+        & is_ordinary(b[k])
+        & nearest[k].is_finite()
+        & (errors[k].abs() <= nearest[k].abs()) {
+      0
+    } else {
+      1
+    }
+
     inexact |= if errors[k] == 0.0 { 0 } else { 1 }
   }
 

@@ -2,13 +2,25 @@
 
 must not panic
 
+import ./rules
+
 // `below` and `above` are the same if a float holds the true result, or if the nearest float isn't
 // finite. `position` says where the true result is, from 0 at `below` to 1 at `above`.
 pub data Bracket { below: F64, above: F64, position: F64 }
 
 // Whether x is an end of the bracket, or the float next to the lower one.
 pub spec fn Bracket.offers(self, x: F64) -> Bool {
+  opaque
+
   identical(x, @below) or identical(x, @below.nextafter(@above)) or identical(x, @above)
+}
+
+// Whether the bracket is just this float, or else rounds to nothing farther than its neighbors.
+pub spec fn Bracket.is_around(self, nearest: F64) -> Bool {
+  (@below < @above or (identical(@below, nearest) and identical(@above, nearest)))
+    and every x: F64 {
+      if @offers(x) { rules.is_beside(x, nearest) }
+    }
 }
 
 pub fn exactly(value: F64) -> Bracket { Bracket { below: value, above: value, position: 0.0 } }
@@ -17,10 +29,11 @@ pub fn exactly(value: F64) -> Bracket { Bracket { below: value, above: value, po
 // result is itself too small for a float, and would be mistaken for no error at all.
 pub fn around(nearest: F64, error: F64, scale: Int) -> Bracket {
   require -5000 <= scale <= 5000
+  claim result.is_around(nearest)
 
   if error == 0.0 { return exactly(nearest) }
 
-  neighbor = nearest.nextafter(F64.infinity().copysign(error))
+  neighbor = nearest.nextafter(if error > 0.0 { F64.infinity() } else { -F64.infinity() })
   share = error / (neighbor - nearest).ldexp(-scale)
   if error > 0.0 {
     Bracket { below: nearest, above: neighbor, position: share }
@@ -30,6 +43,9 @@ pub fn around(nearest: F64, error: F64, scale: Int) -> Bracket {
 }
 
 pub fn sum(a: F64, b: F64) -> Bracket {
+  claim result.is_around(a + b)
+  claim if rules.is_exact_sum(a, b) { identical(result, exactly(a + b)) }
+
   nearest = a + b
   if not nearest.is_finite() { return exactly(nearest) }
 
@@ -39,6 +55,8 @@ pub fn sum(a: F64, b: F64) -> Bracket {
 }
 
 pub fn product(a: F64, b: F64) -> Bracket {
+  claim result.is_around(a * b)
+
   nearest = a * b
   if not nearest.is_finite() { return exactly(nearest) }
 
@@ -49,6 +67,8 @@ pub fn product(a: F64, b: F64) -> Bracket {
 }
 
 pub fn quotient(a: F64, b: F64) -> Bracket {
+  claim result.is_around(a / b)
+
   nearest = a / b
   if not nearest.is_finite() or not b.is_finite() { return exactly(nearest) }
 
@@ -60,6 +80,8 @@ pub fn quotient(a: F64, b: F64) -> Bracket {
 }
 
 pub fn square_root(a: F64) -> Bracket {
+  claim result.is_around(a.sqrt())
+
   nearest = a.sqrt()
   if not nearest.is_finite() or nearest == 0.0 { return exactly(nearest) }
 

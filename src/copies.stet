@@ -8,6 +8,7 @@
 must not panic
 
 import ./bracket { Bracket }
+import ./rules
 
 pub const copy_count = 8
 const tossed_count = 6
@@ -21,6 +22,17 @@ pub data Rounded {
   is_exact: Bool,     // Every copy is finite, and none had to be rounded.
   is_finite: Bool,    // Every copy is finite.
   underflowed: Bool,  // Some copy was rounded where floats are too small to have all their digits.
+}
+
+// Each copy is what plain floats give, or next to it. If the result is called exact, none has
+// moved. If it isn't, they differ, unless they're infinite or NaN.
+pub spec fn Rounded.stays_near(self, plain: pure fn(Index) -> F64) -> Bool {
+  (every i in 0..copy_count { rules.is_beside(@copies[i], plain(i)) })
+    and if @is_exact {
+      every i in 0..copy_count { identical(@copies[i], plain(i)) and plain(i).is_finite() }
+    } else {
+      any i in 0..copy_count { @copies[i] != @copies[0] or not plain(i).is_finite() }
+    }
 }
 
 // A copy is rounded up if its true result's position is past its threshold. A coin's threshold is

@@ -17,6 +17,9 @@ type Exponent = Int where -1200 <= it <= 400
 
 // Returns none if the text isn't a decimal, or is too large for a float.
 pub fn read(text: Str) -> Bracket? {
+  claim (result is none) == (text.to_float() is none)
+  claim if result is some(ends) and text.to_float() is some(plain) { ends.is_around(plain) }
+
   nearest = try text.to_float()
   lowercase = text.lower_ascii()
   (mantissa, power) = lowercase.trim_chars(signs).cut('e')

@@ -23,3 +23,13 @@ pub spec fn is_exact_root(a: F64) -> Bool {
 }
 
 spec fn is_moderate(x: F64) -> Bool { x == 0.0 or 1e-120 <= x.abs() <= 1e120 }
+
+// Whether x is the float that plain arithmetic gives, or the next one on either side of it.
+pub spec fn is_beside(x: F64, plain: F64) -> Bool {
+  opaque
+
+  x == plain
+    or (x.is_nan() and plain.is_nan())
+    or x == plain.nextafter(F64.infinity())
+    or x == plain.nextafter(-F64.infinity())
+}
