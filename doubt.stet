@@ -43,6 +43,8 @@ pub type Number {
   pub readonly is_exact: Bool,
   history: Warnings,
 }
+  // An exact number is one finite value, however it was made.
+  claim if @is_exact { rules.are_one_finite_value(@copies) }
 
 // Takes a float at its binary value, as if it had no error.
 pub fn exact(value: F64) -> Number {
@@ -247,7 +249,13 @@ spec fn Number.has_just(self, first: Warnings, second: Warnings) -> Bool {
 // Makes the result of an operation on a and b, with their warnings and those that any operation can
 // cause.
 fn derive(a: Number, b: Number, rounded: Rounded, label: Str) -> Number {
+  proved require if a.is_exact and b.is_exact and rounded.is_exact {
+    rules.are_one_finite_value(rounded.copies)
+  }
+
   claim result.descends_from(a, b, label)
+  claim identical(result.copies, rounded.copies)
+  claim result.is_exact == (a.is_exact and b.is_exact and rounded.is_exact)
 
   var history = a.history.union(b.history)
   if rounded.underflowed { history.add(:underflow, label) }

@@ -21,19 +21,52 @@ pub fn Number.sqrt(self, label: Str = "") -> Number uses RandomBits {
 
 pub fn Number.pow(self, exponent: Number, label: Str = "") -> Number uses RandomBits {
   claim result.descends_from(self, exponent, label)
+
+  // Each copy is next to the library's answer for its own arguments, unless that power was found to
+  // be exact.
+  claim every i in 0..8 {
+    ends = elementary.pow(@copies[i], exponent.copies[i])
+    if ends.below < ends.above {
+      rules.is_beside(result.copies[i], @copies[i].pow(exponent.copies[i]))
+    } else {
+      identical(result.copies[i], ends.below)
+    }
+  }
+
+  claim if @is_exact and exponent.is_exact and @copies[0] != 0.0 {
+    result.is_exact or result.doubts(@copies[0].pow(exponent.copies[0]))
+  }
+
   claim if @is_noise() {
     result.history.has(Warning { trouble: :function_of_noise, label })
   }
 
+  spec first = elementary.pow(@copies[0], exponent.copies[0])
+  proof rules.only_zeros_can_differ(@copies)
+  proof rules.only_zeros_can_differ(exponent.copies)
+
   bits = RandomBits.next()
   rounded = copies.round(bits, index => elementary.pow(@copies[index], exponent.copies[index]))
+  prove if @is_exact and exponent.is_exact and first.below < first.above {
+    first.is_covered_by(rounded.copies)
+  }
+
   var power = derive(self, exponent, rounded, label)
+  prove if @is_exact
+      and exponent.is_exact
+      and @copies[0] != 0.0
+      and not power.is_exact
+      and @copies[0].pow(exponent.copies[0]).is_finite() {
+    first.below < first.above
+  }
+
   if @is_noise() { power.history.add(:function_of_noise, label) }
   power
 }
 
 pub fn Number.ln(self, label: Str = "") -> Number uses RandomBits {
   claim result.descends_from(self, self, label)
+  claim result.follows(self, x => x.ln(), 1.0, 0.0)
   claim if @is_noise() {
     result.history.has(Warning { trouble: :function_of_noise, label })
   }
@@ -47,28 +80,76 @@ pub fn Number.ln(self, label: Str = "") -> Number uses RandomBits {
 
 pub fn Number.exp(self, label: Str = "") -> Number uses RandomBits {
   claim result.descends_from(self, self, label)
+  claim result.follows(self, x => x.exp().clamp(0.0, F64.infinity()), 0.0, 1.0)
 
   @apply(elementary.exp, label)
 }
 
 pub fn Number.sin(self, label: Str = "") -> Number uses RandomBits {
   claim result.descends_from(self, self, label)
+  claim result.follows(self, x => x.sin_full_range().clamp(-1.0, 1.0), 0.0, 0.0)
 
   @apply(elementary.sin, label)
 }
 
 pub fn Number.cos(self, label: Str = "") -> Number uses RandomBits {
   claim result.descends_from(self, self, label)
+  claim result.follows(self, x => x.cos_full_range().clamp(-1.0, 1.0), 0.0, 1.0)
 
   @apply(elementary.cos, label)
 }
 
 pub fn Number.atan(self, label: Str = "") -> Number uses RandomBits {
   claim result.descends_from(self, self, label)
+  claim result.follows(self, x => x.atan(), 0.0, 0.0)
 
   @apply(elementary.atan, label)
 }
 
+// The function's only exact result is `value`, at the argument `point`. Any other copy is the
+// library's answer for its own argument, or next to that.
+spec fn Number.follows(
+  self,
+  argument: Number,
+  library: pure fn(F64) -> F64,
+  point: F64,
+  value: F64,
+) -> Bool {
+  (every i in 0..8 {
+    x = argument.copies[i]
+    if x == point {
+      @copies[i] == value
+    } else {
+      not x.is_finite() or rules.is_beside(@copies[i], library(x))
+    }
+  })
+    and @is_exact == (argument.is_exact and argument.copies[0] == point)
+    and if argument.is_exact and argument.copies[0] != 0.0 {
+      @is_exact or @doubts(library(argument.copies[0]))
+    }
+}
+
+// If the library's answer is finite, some copy is that answer, and some copy isn't.
+spec fn Number.doubts(self, answer: F64) -> Bool {
+  if answer.is_finite() { @copies.has(answer) and @copies.any(x => x != answer) }
+}
+
 fn Number.apply(self, function: pure fn(F64) -> Bracket, label: Str) -> Number {
+  spec first = function(@copies[0])
+
+  claim result.descends_from(self, self, label)
+  claim every i in 0..8 {
+    ends = function(@copies[i])
+    ends.offers(result.copies[i])
+      and if identical(ends.below, ends.above) { identical(result.copies[i], ends.below) }
+  }
+
+  claim result.is_exact == (@is_exact and first.below == first.above and first.below.is_finite())
+  claim if @is_exact and @copies[0] != 0.0 and first.below < first.above {
+    first.is_covered_by(result.copies)
+  }
+
+  proof rules.only_zeros_can_differ(@copies)
+
   derive(self, self, copies.round(RandomBits.next(), index => function(@copies[index])), label)
 }

@@ -23,6 +23,21 @@ pub spec fn Bracket.is_around(self, nearest: F64) -> Bool {
     }
 }
 
+// Whether the bracket has room to round, and x is one of the floats that it offers.
+pub spec fn Bracket.spans(self, x: F64) -> Bool {
+  @below < @above and (x == @below or x == @below.nextafter(@above) or x == @above)
+}
+
+// Whether each float that the bracket offers is among these.
+pub spec fn Bracket.is_covered_by(self, floats: [F64; 8]) -> Bool {
+  floats.has(@below) and floats.has(@below.nextafter(@above)) and floats.has(@above)
+}
+
+// Whether the bracket treats an answer as rounded, with an error in either direction.
+pub spec fn Bracket.allows_for(self, answer: F64) -> Bool {
+  @is_around(answer) and if answer.is_finite() { @spans(answer) } else { identical(@below, @above) }
+}
+
 pub fn exactly(value: F64) -> Bracket { Bracket { below: value, above: value, position: 0.0 } }
 
 // The true result is `nearest + error * 2^scale`. The scale is separate because the error of a tiny

@@ -65,6 +65,11 @@ pub fn round(bits: u64, bracket_of: pure fn(Index) -> Bracket) -> Rounded {
     }
   }
 
+  claim if bracket_of(0).below < bracket_of(0).above
+      and every i in 0..copy_count { identical(bracket_of(i), bracket_of(0)) } {
+    bracket_of(0).is_covered_by(result.copies)
+  }
+
   spec rounds = any i in 0..copy_count { bracket_of(i).below < bracket_of(i).above }
 
   claim if rounds {
@@ -103,9 +108,7 @@ fn choose_copies(bits: u64, brackets: [Bracket; copy_count]) -> Copies {
   spec first = brackets[0]
 
   claim if first.below < first.above and brackets.all(ends => identical(ends, first)) {
-    result.has(first.below)
-      and result.has(first.below.nextafter(first.above))
-      and result.has(first.above)
+    first.is_covered_by(result)
   }
 
   var copies = choose_ends(bits, brackets)

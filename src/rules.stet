@@ -24,6 +24,17 @@ pub spec fn is_exact_root(a: F64) -> Bool {
 
 spec fn is_moderate(x: F64) -> Bool { x == 0.0 or 1e-120 <= x.abs() <= 1e120 }
 
+// Zeros of either sign count as equal. An exact zero times noise has both.
+pub spec fn are_one_finite_value(copies: [F64; 8]) -> Bool {
+  every i in 0..8 { copies[i] == copies[0] and copies[i].is_finite() }
+}
+
+pub proof fn only_zeros_can_differ(copies: [F64; 8]) {
+  claim if are_one_finite_value(copies) and copies[0] != 0.0 {
+    every i in 0..8 { identical(copies[i], copies[0]) }
+  }
+}
+
 // Whether x is the float that plain arithmetic gives, or the next one on either side of it.
 pub spec fn is_beside(x: F64, plain: F64) -> Bool {
   opaque

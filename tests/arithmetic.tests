@@ -1,4 +1,4 @@
-import doubt { Number, RandomBits, Seeded, exact }
+import doubt { Number, RandomBits, Seeded, exact, with_copies }
 import random
 import ./fixed_bits { FixedBits }
 import ./fractions { Fraction, edge_floats, random_float }
@@ -105,4 +105,17 @@ test "an operation draws one word of bits, whether or not it rounds" {
   y = x.plus(x).minus(x).times(x).over(x).sqrt().pow(x).exp().ln().sin().cos().atan()
   _ = y.negated().abs().min(x).max(x).less_than(x).choose(x, y)
   expect RandomBits.next.calls.size == 11
+}
+
+test "zero times noise is exact, though its copies differ in sign" {
+  zero = exact(0).times(with_copies([1.0, -1.0, 1.0, 1.0, -1.0, 1.0, 1.0, 1.0]))
+  for found in [zero, zero.sqrt(), zero.sin(), zero.atan(), zero.pow(exact(3))] {
+    expect found.is_exact and found.copies == [0.0; 8] and found.report() == "0"
+  }
+
+  for found in [zero.exp(), zero.cos(), exact(-3).pow(zero), zero.pow(zero)] {
+    expect found.is_exact and found.copies == [1.0; 8]
+  }
+
+  expect exact(1).over(zero).report() == "noise (division by zero)"
 }
