@@ -64,6 +64,7 @@ pub BadDecimal is Shown {
 // Reads a decimal such as "0.1" or "-6.02e23", and rounds it like any other result. So where
 // `exact(0.1)` is the float nearest to a tenth, `parse("0.1")` knows that it's only near.
 pub fn parse(text: Str, label: Str = "") -> Number fails BadDecimal uses RandomBits {
+  claim RandomBits.next.calls.size == if succeeds { 1 } else { 0 }
   claim fails == (text.to_float() is none)
   claim if succeeds and text.to_float() is some(plain) { result.stays_near(_ => plain, true) }
 
@@ -117,6 +118,7 @@ pub Number is Shown {
 pub fn Number.report(self) -> Text { @history.appended_to("{self}") }
 
 pub fn Number.plus(self, other: Number, label: Str = "") -> Number uses RandomBits {
+  claim RandomBits.next.calls.size == 1
   claim result.descends_from(self, other, label)
   claim result.stays_near(i => @copies[i] + other.copies[i], @is_exact and other.is_exact)
   claim every i in 0..8 {
@@ -135,6 +137,7 @@ pub fn Number.plus(self, other: Number, label: Str = "") -> Number uses RandomBi
 }
 
 pub fn Number.minus(self, other: Number, label: Str = "") -> Number uses RandomBits {
+  claim RandomBits.next.calls.size == 1
   claim result.descends_from(self, other, label)
   claim result.stays_near(i => @copies[i] - other.copies[i], @is_exact and other.is_exact)
   claim every i in 0..8 {
@@ -155,6 +158,7 @@ pub fn Number.minus(self, other: Number, label: Str = "") -> Number uses RandomB
 }
 
 pub fn Number.times(self, other: Number, label: Str = "") -> Number uses RandomBits {
+  claim RandomBits.next.calls.size == 1
   claim result.descends_from(self, other, label)
   claim result.stays_near(i => @copies[i] * other.copies[i], @is_exact and other.is_exact)
   claim if @is_noise() and other.is_noise() {
@@ -176,6 +180,7 @@ pub fn Number.times(self, other: Number, label: Str = "") -> Number uses RandomB
 }
 
 pub fn Number.over(self, divisor: Number, label: Str = "") -> Number uses RandomBits {
+  claim RandomBits.next.calls.size == 1
   claim result.descends_from(self, divisor, label)
   claim result.stays_near(i => @copies[i] / divisor.copies[i], @is_exact and divisor.is_exact)
   claim if divisor.is_noise() {

@@ -3,6 +3,7 @@
 part of doubt
 
 pub fn Number.sqrt(self, label: Str = "") -> Number uses RandomBits {
+  claim RandomBits.next.calls.size == 1
   claim result.descends_from(self, self, label)
   claim result.stays_near(i => @copies[i].sqrt(), @is_exact)
   claim if @is_noise() {
@@ -20,6 +21,7 @@ pub fn Number.sqrt(self, label: Str = "") -> Number uses RandomBits {
 }
 
 pub fn Number.pow(self, exponent: Number, label: Str = "") -> Number uses RandomBits {
+  claim RandomBits.next.calls.size == 1
   claim result.descends_from(self, exponent, label)
 
   // Each copy is next to the library's answer for its own arguments, unless that power was found to
@@ -65,6 +67,7 @@ pub fn Number.pow(self, exponent: Number, label: Str = "") -> Number uses Random
 }
 
 pub fn Number.ln(self, label: Str = "") -> Number uses RandomBits {
+  claim RandomBits.next.calls.size == 1
   claim result.descends_from(self, self, label)
   claim result.follows(self, x => x.ln(), 1.0, 0.0)
   claim if @is_noise() {
@@ -79,6 +82,7 @@ pub fn Number.ln(self, label: Str = "") -> Number uses RandomBits {
 // Unlike those above, the rest are smooth around zero, so noise there does them no harm.
 
 pub fn Number.exp(self, label: Str = "") -> Number uses RandomBits {
+  claim RandomBits.next.calls.size == 1
   claim result.descends_from(self, self, label)
   claim result.follows(self, x => x.exp().clamp(0.0, F64.infinity()), 0.0, 1.0)
 
@@ -86,6 +90,7 @@ pub fn Number.exp(self, label: Str = "") -> Number uses RandomBits {
 }
 
 pub fn Number.sin(self, label: Str = "") -> Number uses RandomBits {
+  claim RandomBits.next.calls.size == 1
   claim result.descends_from(self, self, label)
   claim result.follows(self, x => x.sin_full_range().clamp(-1.0, 1.0), 0.0, 0.0)
 
@@ -93,6 +98,7 @@ pub fn Number.sin(self, label: Str = "") -> Number uses RandomBits {
 }
 
 pub fn Number.cos(self, label: Str = "") -> Number uses RandomBits {
+  claim RandomBits.next.calls.size == 1
   claim result.descends_from(self, self, label)
   claim result.follows(self, x => x.cos_full_range().clamp(-1.0, 1.0), 0.0, 1.0)
 
@@ -100,6 +106,7 @@ pub fn Number.cos(self, label: Str = "") -> Number uses RandomBits {
 }
 
 pub fn Number.atan(self, label: Str = "") -> Number uses RandomBits {
+  claim RandomBits.next.calls.size == 1
   claim result.descends_from(self, self, label)
   claim result.follows(self, x => x.atan(), 0.0, 0.0)
 
