@@ -77,12 +77,19 @@ pub fn parse(text: Str, label: Str = "") -> Number fails BadDecimal uses RandomB
 }
 
 // Returns the best estimate as a plain float, which is halfway between the extreme copies.
-pub fn Number.value(self) -> F64 { Extent.of(@copies).middle() }
+pub fn Number.value(self) -> F64 {
+  claim if @is_exact { result == @copies[0] }
+
+  Extent.of(@copies).middle()
+}
 
 // Estimates how many significant digits are right. That's 17 for an exact number, and from 0 to 15
 // for any other.
 pub fn Number.digits(self) -> Int {
   claim if @is_exact { result == 17 } else { 0 <= result <= 15 }
+
+  // Copies that don't agree on a sign share no digit.
+  claim if result > 0 and not @is_exact { @copies.all(x => x > 0.0) or @copies.all(x => x < 0.0) }
 
   if @is_exact { digits.exact_digits } else { Extent.of(@copies).agreed_digits() }
 }
@@ -90,6 +97,8 @@ pub fn Number.digits(self) -> Int {
 // Whether rounding has left no digit to trust. A zero that came from rounded numbers is noise, but
 // an infinity or a NaN that every copy has isn't.
 pub fn Number.is_noise(self) -> Bool {
+  claim if @is_exact { not result }
+
   if digits.clearly_agree(@copies) { return false }
 
   first = @copies[0]

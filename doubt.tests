@@ -7,9 +7,9 @@ pub fn with_copies(values: [F64; 8]) -> Number {
   Number { copies: values, is_exact: false, history: Warnings.empty() }
 }
 
-fn between(low: F64, high: F64) -> Number {
+fn between(low: F64, high: F64, high_index: Index = 5) -> Number {
   var values = [low; 8]
-  values[5] = high
+  values[high_index] = high
   with_copies(values)
 }
 
@@ -67,7 +67,7 @@ test "every copy is within one unit of the last digit that's printed" (seed: u64
     near_power = F64.from_decimal(10_000 - rng.below(30), rng.between(-327, 304))
     low = if rng.chance(0.5) { near_power } else { random_float(edit rng) }
     width = F64.from_decimal(rng.between(-110, 110), rng.between(-18, -2))
-    number = between(low, low + low * width)
+    number = between(low, low + low * width, rng.below(8))
     if number.digits() == 0 { continue }
 
     (value, unit, count) = read_printed("{number}")
@@ -88,7 +88,21 @@ test "a number is noise exactly when it's finite and has no digits" (seed: u64) 
   var rng = random.new(seed)
   for _ in 0..100 {
     x = random_float(edit rng)
-    number = between(x, x * (1.0 + rng.float() * rng.float() * rng.float() * rng.normal()))
-    if number.copies[5].is_finite() { expect number.is_noise() == (number.digits() == 0) }
+    other = x * (1.0 + rng.float() * rng.float() * rng.float() * rng.normal())
+    number = between(x, other, rng.below(8))
+    if other.is_finite() { expect number.is_noise() == (number.digits() == 0) }
   }
+}
+
+test "the value is halfway between the extreme copies, wherever they are" {
+  var values = [2.5; 8]
+  low_index = each(0..8)
+  values[low_index] = 2.0
+  values[(low_index + each(1..8)) % 8] = 4.0
+  expect with_copies(values).value() == 3.0
+}
+
+test "one copy that's infinite or NaN makes a number noise, as does one that isn't" {
+  (odd, index) = (each(F64.infinity(), -F64.infinity(), F64.nan()), each(0..8))
+  expect "{between(1.0, odd, index)}" == "noise" and "{between(odd, 1.0, index)}" == "noise"
 }

@@ -17,6 +17,14 @@ const smallest_float = F64.from_bits(1)
 pub data Extent { low: F64, high: F64 }
 
 pub fn Extent.of(copies: Copies) -> Extent {
+  claim if copies.any(x => x.is_nan()) {
+    result.low.is_nan() and result.high.is_nan()
+  } else {
+    copies.has(result.low)
+      and copies.has(result.high)
+      and copies.all(x => result.low <= x <= result.high)
+  }
+
   var low = copies[0], high = copies[0]
   for x in copies { (low, high) = (min(low, x), max(high, x)) }
   Extent { low, high }
@@ -29,6 +37,9 @@ pub fn Extent.middle(self) -> F64 {
 // Returns the largest n for which the copies span no more than one part in 10^n of their size.
 pub fn Extent.agreed_digits(self) -> Digits {
   claim result <= max_rounded_digits
+  claim if result > 0 and not (@low > @high) {
+    (@low > 0.0 or @high < 0.0) and @low.is_finite() and @high.is_finite()
+  }
 
   // This is negative if the copies differ in sign.
   size = max(@low, -@high)
@@ -36,6 +47,13 @@ pub fn Extent.agreed_digits(self) -> Digits {
   // One more step between floats allows for the rounding of the middle, and keeps copies that
   // happen to be equal from claiming more digits than a float has.
   var span = @high - @low + size.abs() * F64.epsilon() + smallest_float
+  prove if @low <= @high {
+    not (@high - @low < 0.0) and not (size.abs() * F64.epsilon() < 0.0)
+  }
+
+  prove if @low <= @high { not (@high - @low + size.abs() * F64.epsilon() < 0.0) }
+  prove if @low <= @high { not (span <= 0.0) }
+  prove if @low <= @high { not (span * 10.0 <= 0.0) }
   for count in 0..max_rounded_digits {
     span *= 10.0
     if not (span <= size) { return count }
