@@ -179,6 +179,13 @@ pub fn Number.times(self, other: Number, label: Str = "") -> Number uses RandomB
       and every i in 0..8 { identical(result.copies[i], @copies[i] * other.copies[i]) }
   }
 
+  // Only an exact zero can make a product of a rounded number exact.
+  claim if result.is_exact {
+    (@is_exact and other.is_exact)
+      or (@is_exact and @copies[0] == 0.0)
+      or (other.is_exact and other.copies[0] == 0.0)
+  }
+
   rounded = arithmetic.product(@copies, other.copies, RandomBits.next())
   var product = derive(self, other, rounded, label)
   if @is_noise() and other.is_noise() { product.history.add(:product_of_noise, label) }
@@ -199,6 +206,10 @@ pub fn Number.over(self, divisor: Number, label: Str = "") -> Number uses Random
   claim if every i in 0..8 { rules.is_exact_quotient(@copies[i], divisor.copies[i]) } {
     (result.is_exact or not @is_exact or not divisor.is_exact)
       and every i in 0..8 { identical(result.copies[i], @copies[i] / divisor.copies[i]) }
+  }
+
+  claim if result.is_exact {
+    @is_exact and (divisor.is_exact or (@copies[0] == 0.0 and not divisor.is_noise()))
   }
 
   rounded = arithmetic.quotient(@copies, divisor.copies, RandomBits.next())

@@ -15,6 +15,28 @@ test "the functions' exact results aren't perturbed" {
   for (found, truth) in cases { expect found.copies == [truth; 8] and found.is_exact }
 }
 
+test "an exact zero keeps its sign, and an infinite argument gives its limit unperturbed" {
+  (zero, infinity) = (exact(-0.0), exact(F64.infinity()))
+  cases = [
+    (zero.sin(), -0.0),
+    (zero.atan(), -0.0),
+    (zero.pow(exact(3)), -0.0),
+    (zero.pow(exact(2)), 0.0),
+    (infinity.exp(), F64.infinity()),
+    (infinity.negated().exp(), 0.0),
+    (infinity.ln(), F64.infinity()),
+    (infinity.pow(exact(-0.3)), 0.0),
+    (infinity.negated().pow(exact(-3)), -0.0),
+    (exact(0.3).pow(infinity), 0.0),
+    (exact(-1).pow(infinity), 1.0),
+    (exact(F64.nan()).pow(zero), 1.0),
+  ]
+
+  for (found, truth) in cases {
+    expect found.copies.all(x => x.bits() == truth.bits()) and found.warnings().is_empty()
+  }
+}
+
 test "the copies of any other result enclose the truth" {
   cases = [
     (exact(1).exp(), "2.718281828459045235360287"),
@@ -37,6 +59,8 @@ test "the copies of any other result enclose the truth" {
 
 test "no copy leaves its function's range" {
   expect exact(1e-9).cos().copies.max() == 1.0
+  expect exact(3.141592653589793).cos().copies.min() == -1.0
+  expect exact(1.5707963267948966).sin().copies.max() == 1.0
   expect exact(-1.5707963267948966).sin().copies.min() == -1.0
   expect exact(-1000).exp().copies.min() == 0.0
   expect exact(-1e-200).pow(exact(3)).copies.max() == 0.0

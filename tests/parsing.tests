@@ -21,6 +21,11 @@ test parsed {
   "1.7976931348623158e308"    => "noise (overflow)"
 }
 
+test "a decimal's warnings have its label" {
+  expect parse("1e-320", "dose").report() == "1.00e-320 (underflow in dose)"
+  expect parse("1.7976931348623158e308", "mass").report() == "noise (overflow in mass)"
+}
+
 test "what isn't a decimal, or is too large, is refused" {
   text = each("", ".", " 1", "1e", "1,5", "0x10", "inf", "nan", "1e309")
   expect parse(text) fails BadDecimal { text }

@@ -1,4 +1,5 @@
 import doubt { Number, RandomBits, Seeded, Trouble, Warning, exact, with_copies }
+import random
 
 with RandomBits = Seeded(1)
 
@@ -100,6 +101,30 @@ test "a cancellation in any one copy is reported" {
   var values = [1.0; 8]
   values[each(0..8)] = 1.0009
   expect troubles(with_copies(values).minus(exact(1.00091))) == [:cancellation]
+}
+
+// Returns a number near x that has from none to six digits.
+fn rough(x: F64, edit rng: random.Rng) -> Number {
+  width = (10.0).pow(-6.0 * rng.float())
+  var values = [x; 8]
+  for edit value in values { value += x * width * rng.float() }
+  with_copies(values)
+}
+
+test "a cancellation is reported just when NOTES.md says" (seed: u64) {
+  var rng = random.new(seed)
+  for _ in 0..100 {
+    x = rng.normal()
+    (a, b) = (rough(x, edit rng), rough(x + x * (10.0).pow(-5.0 * rng.float()), edit rng))
+    for found in [a.minus(b), a.plus(b.negated())] {
+      var share = 1.0
+      for k in 0..8 { share = min(share, (found.copies[k] / a.copies[k]).abs()) }
+
+      is_severe = share < 1e-4 or (share < 0.1 and found.is_noise())
+      expect troubles(found).has(:cancellation)
+        == (is_severe and not a.is_noise() and not b.is_noise())
+    }
+  }
 }
 
 type Slot = Int where 0 <= it < 6
