@@ -156,7 +156,5 @@ fn Number.apply(self, function: pure fn(F64) -> Bracket, label: Str) -> Number {
     first.is_covered_by(result.copies)
   }
 
-  proof rules.only_zeros_can_differ(@copies)
-
   derive(self, self, copies.round(RandomBits.next(), index => function(@copies[index])), label)
 }
