@@ -17,6 +17,8 @@
 6. No digit is printed that the copies don't agree on, to within one unit in the last place.
 7. When `pow`, `exp`, `ln`, `sin`, `cos` or `atan` rounds a result of exact numbers, its distance from
    the float nearest the truth is noise, on every seed.
+8. An exact number's copies are all equal and finite.
+9. A result has no warnings but those that it inherits and those of its own operation.
 
 ## Other rules
 - A warning has a kind, and the label that the caller gave the operation, if any.
@@ -30,6 +32,8 @@
   value that's printed is halfway between the lowest copy and the highest.
 - A finite number that no rounding has touched is exact. It has 17 digits, and prints in the fewest
   that read back as it. An exact zero times a finite number, or over one that isn't noise, is exact.
+  Each of its copies has the sign that plain floats give, so 1 over an exact zero times noise may be
+  noise, and not an infinity.
 - A number with no digits is noise, and prints as `noise`. That includes a zero that came from rounded
   numbers or infinities, even `x.minus(x)`. An infinity or a NaN that every copy has prints as itself.
 - A number has an exponent if it would otherwise end in zeros that may not be its digits, or if it's

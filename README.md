@@ -58,8 +58,9 @@ sign lose it to `abs` or a square. These rates are from a million seeds:
 | `exact(1.002).exp().minus(exact(1).exp())` | 0.00544200384676370 | `0.00544200384676374`, with no warning | 1 in 940 |
 | `r.times(r).minus(exact(2)).abs()`, where `r = exact(2).sqrt()` | 0 | `4.44089209850063e-16`, with a cancellation warning | 1 in 170 |
 
-A subtraction that loses four digits or more always gets a cancellation warning, but one that loses
-fewer may not. So try a second seed when you see that warning, or when the last digits matter.
+A subtraction that loses four digits or more gets a cancellation warning, unless it's exact or a term
+was already noise. One that loses fewer may not. So try a second seed when you see that warning, or
+when the last digits matter.
 
 **A second seed doesn't help with a tie.** The sum of the floats 0.1 and 0.2 is just halfway between
 two floats. Take both terms away again, and every copy is 2.8e-17 above zero or below it. That prints
@@ -78,30 +79,64 @@ toss for seven copies, and leave one at the standard library's answer.
 Arithmetic takes about 40 ns an operation on a server with AVX-512 (bench/main.stet).
 
 ## What's proved
+These hold for any operands and any bits. "Arithmetic" is `plus`, `minus`, `times`, `over` and
+`sqrt`, and "the six functions" are `pow`, `exp`, `ln`, `sin`, `cos` and `atan`.
+
+**Exact results**
+- An exact number's copies are all equal and finite, however it was made. `value()` returns that
+  value, and it's never noise.
+- `plus` and `minus` leave each copy alone whose result is exact, even while they round the others.
+- `times`, `over` and `sqrt` leave a result alone if it's exact in every copy. That proof covers
+  operands from 1e-120 to 1e120 in size, and zero except under a root.
+- In both cases, if the operands were exact numbers then so is the result.
+- `exp`, `sin`, `cos` and `atan` give an exact result for an exact 0, and `ln` does for an exact 1.
+  They give one for nothing else.
+
+For arithmetic, these claims call a result exact if it's finite and undoing the operation leaves no
+remainder (src/rules.stet). That this means what it should is tested against fractions.
+
+**Which copies you get**
+- Each copy from arithmetic or `parse` is what plain floats give, or a float next to that. If the
+  operands are exact and plain floats give a finite result, either it's exact or its copies differ.
+- For finite arguments, each copy from the six functions is the standard library's answer for that
+  copy's own arguments, or a float next to it, unless it's an exact case. The answer is first held to
+  the function's range. With exact arguments other than zero and a finite answer, a rounded result
+  has that answer in one copy and not in all.
+- `exact` gives eight of its float, and `negated` and `abs` change only each copy's sign. `min` and
+  `max` give the lesser or greater of each pair of copies, or NaN if either is. `choose` follows each
+  copy's vote, and `after` changes no copy.
+- Arithmetic, the six functions and a `parse` that succeeds each draw one word of bits, and a `parse`
+  that fails draws none.
+
+**Warnings and comparisons**
 - Every operation's result has all the warnings of its operands, and `warnings()` lists them. That
   goes for `choose` and `after` too, which also pass on the verdict's, except that `choose` leaves
-  out a number that no copy chose.
+  out a number that no copy chose. Any other warning has the operation's label, and `negated`, `abs`,
+  `min`, `max`, `choose` and `after` add none.
 - A comparison is `yes` exactly when it holds for every copy, and `no` exactly when it holds for
   none. It has the warnings of both numbers, and adds its own exactly when the copies disagree.
-- Dividing by a number that `is_noise()` always gives a warning. What counts as noise is only tested.
-- No index or sum in the package's own code can panic. It has seven explicit panics, in reading and
-  writing decimals, for cases that should be impossible.
+- A number that `is_noise()` always gives a warning as a divisor, as both factors, under `sqrt` or
+  `ln`, or as the base of `pow`. Which rounded numbers are noise is only tested.
+- A rounded number has no digits unless its copies are all positive or all negative.
 
-The compiler checks that an operation has no input but its arguments and `RandomBits`, so the same
-bits give the same copies.
+No index or sum in the package's own code can panic. It has seven explicit panics, in reading and
+writing decimals, for cases that should be impossible. The compiler checks that an operation has no
+input but its arguments and `RandomBits`, so the same bits give the same copies.
 
 ## What's only tested
-- That an exact result is never perturbed, and that any other result of arithmetic or `parse` goes to
-  the float just below or above it. These are compared with exact fractions, on random floats and at
-  the edges of the range. The functions from `pow` on are tested on known values, and `pow` also
-  against fractions.
-- That every copy is within one unit of the last digit printed.
-- That a rounding never leaves all the copies equal. That's proved of the plain code that picks the
-  copies, and the vector code is tested to give the same ones.
-- That a rounded result of exact numbers, less the float nearest the truth, has a size that's noise.
-  Given one pair of floats around a result, the plain code that picks the copies is proved to use
-  both, and the float next to the lower, whatever the bits. That those include the nearest rests on
-  the standard library's being less than one float from the truth, which it documents for all but
-  `atan`.
-- The table of rates above, on 100,000 seeds, and the two limits that follow it.
-- When the other warnings are raised, and the text of reports.
+- The rest of the rule on exact results: a product, quotient or root outside that range or with only
+  some copies exact, and which powers and decimals are exact.
+- That an inexact result of arithmetic or `parse` is seen to be inexact, that its copies go to the
+  floats on either side of the truth, and that they don't merge when the operands were rounded too.
+  Arithmetic is compared with exact fractions copy by copy, on random floats and at the edges of the
+  range, with copies that are equal and copies that differ. The vector code is also tested to give
+  the same copies as the plain code.
+- That the six functions' copies enclose the truth and include the float nearest to it, so that the
+  size of their error is noise. That rests on the standard library's being less than one float from
+  the truth, which it documents for all but `atan`. All six are compared with power series on big
+  integers, which don't use the library's versions.
+- How many digits a number has, and that every copy is within one unit of the last digit printed.
+- That the weighted copies are right on average, the table of rates above (on 100,000 seeds), and the
+  two limits that follow it.
+- When the other warnings are raised, that those for noise are raised only for noise, and the text of
+  reports.
