@@ -67,6 +67,11 @@ pub fn parse(text: Str, label: Str = "") -> Number fails BadDecimal uses RandomB
   claim RandomBits.next.calls.size == if succeeds { 1 } else { 0 }
   claim fails == (text.to_float() is none)
   claim if succeeds and text.to_float() is some(plain) { result.stays_near(_ => plain, true) }
+  claim if succeeds {
+    every warning: Warning {
+      if result.history.has(warning) { warning.label == label }
+    }
+  }
 
   ends = decimal_text.read(text) else fail BadDecimal { text }
   rounded = copies.round(RandomBits.next(), _ => ends)
