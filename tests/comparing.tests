@@ -1,4 +1,4 @@
-import doubt { Number, RandomBits, Seeded, Warning, exact }
+import doubt { Number, RandomBits, Seeded, Warning, exact, parse }
 
 with RandomBits = Seeded(1)
 
@@ -64,4 +64,15 @@ test "min and max choose for each copy, with no warning for a close call" {
 
   nan = exact(F64.nan())
   expect [one.min(nan), nan.min(one), one.max(nan), nan.max(one)].all(x => x.value().is_nan())
+}
+
+test "holding a doubtful difference at zero doesn't make it exact" {
+  // The truth is 1e-20, but on one seed in ten no copy is above zero.
+  with RandomBits = Seeded(each(0..100)) {
+    gap = parse("0.1").minus(parse("0.09999999999999999999"))
+    for held in [exact(0).max(gap), gap.max(exact(0)), exact(0).min(gap.negated())] {
+      expect not held.is_exact and "{held}" == "noise"
+      expect exact(1).over(held).warnings().any(warning => warning.trouble is :division_by_noise)
+    }
+  }
 }
