@@ -109,6 +109,8 @@ pub fn Number.after(self, verdict: Verdict) -> Number {
 }
 
 // A close call isn't trouble for `min` and `max`, since either choice gives much the same value.
+// But an exact number only stays exact if it beats a rounded one in every copy. A copy that ties
+// may have been rounded there from the other side.
 pub fn Number.min(self, other: Number) -> Number {
   claim result.has_just(@history, other.history)
   claim every i in 0..8 {
@@ -116,6 +118,11 @@ pub fn Number.min(self, other: Number) -> Number {
     (identical(x, a) or identical(x, b))
       and if a.is_nan() or b.is_nan() { x.is_nan() } else { x <= a and x <= b }
   }
+
+  claim result.is_exact
+    == ((@is_exact and other.is_exact)
+      or (@is_exact and @is_below(other))
+      or (other.is_exact and other.is_below(self)))
 
   chosen = select(vote(self, other, (a, b) => a <= b or a.is_nan()), self, other)
   Number { ..chosen, history: @history.union(other.history) }
@@ -129,8 +136,17 @@ pub fn Number.max(self, other: Number) -> Number {
       and if a.is_nan() or b.is_nan() { x.is_nan() } else { x >= a and x >= b }
   }
 
+  claim result.is_exact
+    == ((@is_exact and other.is_exact)
+      or (@is_exact and other.is_below(self))
+      or (other.is_exact and @is_below(other)))
+
   chosen = select(vote(self, other, (a, b) => a >= b or a.is_nan()), self, other)
   Number { ..chosen, history: @history.union(other.history) }
+}
+
+spec fn Number.is_below(self, other: Number) -> Bool {
+  every i in 0..8 { @copies[i] < other.copies[i] }
 }
 
 // A verdict has the warnings of both numbers, one more if its votes differ, and no others.
