@@ -45,7 +45,8 @@
 - A copy whose nearest float is infinite stays infinite. One that's only just above the largest float
   may be rounded up to infinity. `parse` refuses text of the first kind.
 - `majority()` gives a tie to the first copy.
-- `min` and `max` never warn, and give NaN if either number is NaN.
+- `min` and `max` never warn, and give NaN if either number is NaN. Of an exact number and a rounded
+  one, the result is exact only if the exact one wins in every copy, with no tie.
 - A warning is listed once for each kind and label. The kinds are:
   - `cancellation`: an inexact sum or difference of two numbers that aren't noise has a copy under
     1/10,000 of its first term's, or has one under a tenth of it and is noise.

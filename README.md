@@ -91,6 +91,7 @@ These hold for any operands and any bits. "Arithmetic" is `plus`, `minus`, `time
 - In both cases, if the operands were exact numbers then so is the result.
 - `exp`, `sin`, `cos` and `atan` give an exact result for an exact 0, and `ln` does for an exact 1.
   They give one for nothing else.
+- `min` and `max` are exact just when both numbers are, or an exact one beats every copy of the other.
 
 For arithmetic, these claims call a result exact if it's finite and undoing the operation leaves no
 remainder (src/rules.stet). That this means what it should is tested against fractions.

@@ -124,8 +124,7 @@ pub fn Number.min(self, other: Number) -> Number {
       or (@is_exact and @is_below(other))
       or (other.is_exact and other.is_below(self)))
 
-  chosen = select(vote(self, other, (a, b) => a <= b or a.is_nan()), self, other)
-  Number { ..chosen, history: @history.union(other.history) }
+  extreme(self, other, (a, b) => a <= b or a.is_nan())
 }
 
 pub fn Number.max(self, other: Number) -> Number {
@@ -141,8 +140,7 @@ pub fn Number.max(self, other: Number) -> Number {
       or (@is_exact and other.is_below(self))
       or (other.is_exact and @is_below(other)))
 
-  chosen = select(vote(self, other, (a, b) => a >= b or a.is_nan()), self, other)
-  Number { ..chosen, history: @history.union(other.history) }
+  extreme(self, other, (a, b) => a >= b or a.is_nan())
 }
 
 spec fn Number.is_below(self, other: Number) -> Bool {
@@ -163,6 +161,16 @@ fn compare(a: Number, b: Number, label: Str, holds: pure fn(F64, F64) -> Bool) -
   var history = a.history.union(b.history)
   if answer_of(votes) is :unstable { history.add(:unstable_comparison, label) }
   Verdict { votes, history }
+}
+
+fn extreme(a: Number, b: Number, keeps_first: pure fn(F64, F64) -> Bool) -> Number {
+  chosen = select(vote(a, b, keeps_first), a, b)
+  has_tie = vote(a, b, (x, y) => x == y).has(true)
+  Number {
+    copies: chosen.copies,
+    is_exact: if has_tie { a.is_exact and b.is_exact } else { chosen.is_exact },
+    history: a.history.union(b.history),
+  }
 }
 
 fn vote(a: Number, b: Number, holds: pure fn(F64, F64) -> Bool) -> [Bool; copy_count] {
