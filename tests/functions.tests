@@ -113,3 +113,10 @@ test "a function reports its own trouble, and keeps its argument's" {
   expect noise.ln().report() == "noise (severe cancellation; function of noise)"
   expect noise.pow(exact(2)).report() == "noise (severe cancellation; function of noise)"
 }
+
+test "copies that agree only because they're whole periods apart are reported" {
+  // The true values are -0.057, 0.075 and -1.
+  expect parse("1e80").sin("phase").report() == "0.94 (function of noise in phase)"
+  expect parse("1e236").cos().report() == "0.999 (function of noise)"
+  expect exact(-1).pow(parse("9007199254740993")).report() == "1.00000000000000 (function of noise)"
+}
