@@ -4,7 +4,7 @@ import doubt { Number, RandomBits, Seeded, exact, with_copies }
 import math { pi }
 import random
 import ./fixed_bits { FixedBits }
-import ./fractions { Fraction, edge_floats, random_float }
+import ./fractions { Fraction, edge_floats, random_float, read_printed }
 import ./series
 
 with RandomBits = Seeded(1)
@@ -142,6 +142,35 @@ test "however near an argument is to an exact case, its result is rounded" {
       for found in results {
         expect not found.is_exact and found.copies.min() != found.copies.max()
       }
+    }
+  }
+}
+
+// Checks a result whose true argument lay between its argument's copies.
+fn check_digits(found: Number, truth: Truth?) {
+  if found.digits() == 0 or not found.warnings().is_empty() { return }
+
+  // Both copies can fall short of a peak that's between them, so the later digits may be wrong.
+  value = truth?.value else panic("a result with no true value has digits and no warning")
+  (printed, unit, _) = read_printed("{found}")
+  expect printed.minus(value).to_float().abs() <= unit.to_float() + value.to_float().abs() / 8.0
+}
+
+test "however rough an argument is, a result is near the truth, or shows doubt" (seed: u64) {
+  var rng = random.new(seed)
+  for _ in 0..3 {
+    // These widths include whole periods of a sine, and of a power of -1.
+    low = if rng.chance(0.5) { F64(rng.below(1000)) } else { random_argument(edit rng) }
+    width = F64(rng.between(1, 4)) * [2.0 * pi, 2.0, rng.float()][rng.below(3)]
+    var values = [low; 8]
+    values[rng.below(8)] = low + width
+    (rough, middle) = (with_copies(values), low + width / 2.0)
+    for function in Function.all {
+      check_digits(function.call(rough, exact(2)), function.truth(middle, 2.0))
+    }
+
+    for base in [-1.0, -1.001, 1.001] {
+      check_digits(exact(base).pow(rough), Function.pow.truth(base, middle))
     }
   }
 }
