@@ -51,7 +51,8 @@
   - `cancellation`: an inexact sum or difference of two numbers that aren't noise has a copy under
     1/10,000 of its first term's, or has one under a tenth of it and is noise.
   - `division_by_noise`, `product_of_noise`: the divisor is noise, or both factors are.
-  - `function_of_noise`: noise is the argument of `sqrt` or `ln`, or the base of `pow`.
+  - `function_of_noise`: noise is the argument of `sqrt` or `ln`, or the base of `pow`. Or the copies
+    of an angle for `sin` or `cos` span 1 or more, or those of a negative number's exponent do.
   - `unstable_comparison`: the copies disagree.
   - `overflow`, `division_by_zero`: finite operands give an infinite copy. It's the second if an
     operand is zero, so that includes `ln` of zero.

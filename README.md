@@ -71,6 +71,10 @@ from one operation's result on exact numbers is safe: if it was rounded, the siz
 **Digits that follow a division by noise may all be wrong,** on any seed, since the true divisor may
 be far nearer to zero than any copy is. Don't trust a number that has that warning.
 
+**So may those of a function of noise.** The floats on either side of 1e80 are many turns apart, and
+happen to have much the same sine. So `parse("1e80").sin()` reports `0.94 (function of noise)` on
+every seed, though the truth is -0.057. An angle gets that warning once its copies span a radian.
+
 Six copies are rounded on the toss of a coin, so that even the smallest error shows. Two are
 weighted toward the nearer float, so that an error which repeats in a loop can't carry all eight
 away together. `pow`, `exp`, `ln`, `sin`, `cos` and `atan` don't know which float is nearer, so they

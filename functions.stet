@@ -62,7 +62,9 @@ pub fn Number.pow(self, exponent: Number, label: Str = "") -> Number uses Random
     first.below < first.above
   }
 
-  if @is_noise() { power.history.add(:function_of_noise, label) }
+  // A negative number's powers alternate in sign.
+  is_sign_lost = @copies.any(x => x < 0.0) and exponent.may_skip_periods()
+  if @is_noise() or is_sign_lost { power.history.add(:function_of_noise, label) }
   power
 }
 
@@ -94,7 +96,9 @@ pub fn Number.sin(self, label: Str = "") -> Number uses RandomBits {
   claim result.descends_from(self, self, label)
   claim result.follows(self, x => x.sin_full_range().clamp(-1.0, 1.0), 0.0, 0.0)
 
-  @apply(elementary.sin, label)
+  var sine = @apply(elementary.sin, label)
+  if @may_skip_periods() { sine.history.add(:function_of_noise, label) }
+  sine
 }
 
 pub fn Number.cos(self, label: Str = "") -> Number uses RandomBits {
@@ -102,7 +106,9 @@ pub fn Number.cos(self, label: Str = "") -> Number uses RandomBits {
   claim result.descends_from(self, self, label)
   claim result.follows(self, x => x.cos_full_range().clamp(-1.0, 1.0), 0.0, 1.0)
 
-  @apply(elementary.cos, label)
+  var cosine = @apply(elementary.cos, label)
+  if @may_skip_periods() { cosine.history.add(:function_of_noise, label) }
+  cosine
 }
 
 pub fn Number.atan(self, label: Str = "") -> Number uses RandomBits {
@@ -111,6 +117,13 @@ pub fn Number.atan(self, label: Str = "") -> Number uses RandomBits {
   claim result.follows(self, x => x.atan(), 0.0, 0.0)
 
   @apply(elementary.atan, label)
+}
+
+// To a function that repeats, a number is noise once its units are in doubt, however many digits it
+// has. The copies of the result may then agree by luck, with the truth nowhere near them.
+fn Number.may_skip_periods(self) -> Bool {
+  extent = Extent.of(@copies)
+  extent.high - extent.low >= 1.0
 }
 
 // The function's only exact result is `value`, at the argument `point`. Any other copy is the

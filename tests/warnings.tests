@@ -56,6 +56,20 @@ test "noise is reported where it's a divisor, both factors or under a root" {
   expect troubles(noise().over(third()).times(third()).plus(third())) == []
 }
 
+test "an angle, or a negative number's exponent, is reported once its copies span 1" {
+  var values = [1000.0; 8]
+  (width, is_reported) = each((0.0, false), (0.99, false), (1.0, true), (-1.0, true), (2.0, true))
+  values[each(0..8)] += width
+  argument = with_copies(values)
+  for found in [argument.sin(), argument.cos(), exact(-1).pow(argument)] {
+    expect troubles(found).has(:function_of_noise) == is_reported
+  }
+
+  for found in [exact(1.001).pow(argument), argument.atan(), exact(1e80).sin(), noise().cos()] {
+    expect troubles(found) == []
+  }
+}
+
 test "zero over noise isn't exact" {
   expect not exact(0).over(noise().plus(exact(1e-20))).is_exact
 }
@@ -188,11 +202,20 @@ fn Step.run(self, slots: [Number; 6], label: Str) -> (Number, List<Warning>) {
 }
 
 // The warning for noise that NOTES.md says an operation gives.
-table trouble_with_noise(operation: Operation, a_is_noise: Bool, b_is_noise: Bool) -> Trouble? {
-  :times               | true | true => :product_of_noise
-  :over                | _    | true => :division_by_noise
-  :sqrt or :ln or :pow | true | _    => :function_of_noise
-  _                    | _    | _    => none
+fn trouble_with_noise(operation: Operation, a: Number, b: Number) -> Trouble? {
+  match operation {
+    :times if a.is_noise() and b.is_noise() => :product_of_noise
+    :over if b.is_noise() => :division_by_noise
+    :sqrt | :ln | :pow if a.is_noise() => :function_of_noise
+    :sin | :cos if spans_a_unit(a) => :function_of_noise
+    :pow if spans_a_unit(b) and a.copies.any(x => x < 0.0) => :function_of_noise
+    else => none
+  }
+}
+
+fn spans_a_unit(number: Number) -> Bool {
+  values = number.copies
+  values.all(x => not x.is_nan()) and values.any(x => values.any(y => x - y >= 1.0))
 }
 
 test "a result has its operands' warnings, and otherwise only its own" (steps: List<Step>) {
@@ -204,11 +227,8 @@ test "a result has its operands' warnings, and otherwise only its own" (steps: L
     expect Set.of(found.warnings().filter(warning => warning.label != label)) == Set.of(sources)
 
     own = found.warnings().filter(warning => warning.label == label).map(warning => warning.trouble)
-    expect own.first_where(trouble => trouble.name.ends_with("_noise")) == trouble_with_noise(
-      step.operation,
-      slots[step.left].is_noise(),
-      slots[step.right].is_noise(),
-    )
+    expect own.first_where(trouble => trouble.name.ends_with("_noise"))
+      == trouble_with_noise(step.operation, slots[step.left], slots[step.right])
     slots[step.target] = found
   }
 }
