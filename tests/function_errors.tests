@@ -174,3 +174,15 @@ test "however rough an argument is, a result is near the truth, or shows doubt" 
     }
   }
 }
+
+// A loop that calls a function on the same argument gets the same error from the standard library
+// on every pass. That error adds up much faster than random ones do.
+test "100,000 steps of growth print only true digits" {
+  var total = exact(1)
+  for _ in 0..100_000 { total = total.times(exact(0.001).exp()) }
+
+  // The float 0.001 is too near a thousandth to change the first 14 digits.
+  (printed, unit, count) = read_printed("{total}")
+  expect printed.minus(series.exp(100)).over(unit).to_float().abs() <= 1.0
+  expect count >= 10
+}
