@@ -186,3 +186,24 @@ test "100,000 steps of growth print only true digits" {
   expect printed.minus(series.exp(100)).over(unit).to_float().abs() <= 1.0
   expect count >= 10
 }
+
+test "no function's error can add up unseen" {
+  function = each(Function.all)
+  var rng = random.new(1)
+
+  // The first two give answers at the end of a range, or at a power of two.
+  for a in [1e-20, pi / 2.0][..] + List.filled_by(20, _ => 5.0 * rng.float()) {
+    truth = function.truth(a, 0.3) else panic("these arguments are in range")
+
+    // Each pass adds only the result's last few bits, so that no other rounding hides its error.
+    reference = truth.nearest * (1.0 - 1e-13 * (1.0 + 9.0 * rng.float()))
+    var total = exact(0)
+    for _ in 0..20_000 {
+      total = total.plus(function.call(exact(a), exact(0.3)).minus(exact(reference)))
+    }
+
+    true_total = truth.value.minus(Fraction.of(reference)).times(Fraction.of(20_000.0))
+    (printed, unit, count) = read_printed("{total}")
+    expect printed.minus(true_total).over(unit).to_float().abs() <= 1.0 and count >= 2
+  }
+}
