@@ -55,8 +55,10 @@ sign lose it to `abs` or a square. These rates are from a million seeds:
 | Calculation | Truth | On a rare seed, prints | Rate |
 |-|-|-|-|
 | `parse("100.37").minus(parse("100.21"))` | 0.16 | `0.159999999999997`, with no warning | 1 in 280 |
-| `exact(1.002).exp().minus(exact(1).exp())` | 0.00544200384676370 | `0.00544200384676374`, with no warning | 1 in 940 |
+| `exact(1.002).exp().minus(exact(1).exp())` | 0.00544200384676370 | `0.00544200384676374`, with no warning | 1 in 480 |
 | `r.times(r).minus(exact(2)).abs()`, where `r = exact(2).sqrt()` | 0 | `4.44089209850063e-16`, with a cancellation warning | 1 in 170 |
+
+For other pairs of exponentials, the rate is from about 1 in 350 to 1 in 5,000.
 
 A subtraction that loses four digits or more gets a cancellation warning, unless it's exact or a term
 was already noise. One that loses fewer may not. So try a second seed when you see that warning, or
@@ -78,7 +80,10 @@ every seed, though the truth is -0.057. An angle gets that warning once its copi
 Six copies are rounded on the toss of a coin, so that even the smallest error shows. Two are
 weighted toward the nearer float, so that an error which repeats in a loop can't carry all eight
 away together. `pow`, `exp`, `ln`, `sin`, `cos` and `atan` don't know which float is nearer, so they
-toss for seven copies, and leave one at the standard library's answer.
+toss for seven copies, and leave one at the standard library's answer. Their coins are loaded, some up
+and some down, so that the copies drift apart if a loop repeats the library's error. The loading is
+one of 61, which the answer picks. If two results get the same one, their drifts can cancel in a
+difference or a ratio, and a long loop of those may print wrong last digits.
 
 Arithmetic takes about 40 ns an operation on a server with AVX-512 (bench/main.stet).
 
@@ -140,6 +145,7 @@ input but its arguments and `RandomBits`, so the same bits give the same copies.
   size of their error is noise. That rests on the standard library's being less than one float from
   the truth, which it documents for all but `atan`. All six are compared with power series on big
   integers, which don't use the library's versions.
+- That a loop which repeats one of the six functions prints only true digits.
 - How many digits a number has, and that every copy is within one unit of the last digit printed.
 - That the weighted copies are right on average, the table of rates above (on 100,000 seeds), and the
   two limits that follow it.

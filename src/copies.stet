@@ -111,7 +111,7 @@ fn choose_copies(bits: u64, brackets: [Bracket; copy_count]) -> Copies {
     first.is_covered_by(result)
   }
 
-  var copies = choose_ends(bits, brackets)
+  var copies = choose_ends(load_coins(bits, brackets[0]), brackets)
 
   // If a bracket has a float between its ends, one copy takes that. The bits pick the copy, since
   // two results would more often be rounded alike if it were always the same one. It needs a twin,
@@ -126,6 +126,23 @@ fn choose_copies(bits: u64, brackets: [Bracket; copy_count]) -> Copies {
   inner = ends.below.nextafter(ends.above)
   if inner != ends.above { copies[index] = inner }
   copies
+}
+
+// A bracket with a float between its ends doesn't know where the truth is, so the weighted copies
+// can't be right on average. If a loop repeats it, all eight would gather the same error. So each
+// coin is loaded, to fall its own way three times in four, and the copies drift apart about as fast
+// as that error can grow. Which way depends on the value, or else the drifts of two results would
+// cancel in their difference or ratio.
+fn load_coins(bits: u64, ends: Bracket) -> u64 {
+  if ends.below.nextafter(ends.above) == ends.above { return bits }
+
+  // This has a bit for each coin, and they're never all alike. A value's last byte is left out,
+  // since it may change from pass to pass.
+  leanings = 1 + (ends.below.bits() >> 8) % 61
+
+  // About half of the coins follow their leaning. These bits are too low in a weight to sway it.
+  followers = (bits >> 16) % (1 << tossed_count)
+  (bits & ~followers) | (leanings & followers)
 }
 
 fn has_twin(copies: Copies, index: Index) -> Bool {

@@ -85,11 +85,11 @@ fn near(found: F64, low: F64, high: F64) -> Bracket {
   answer = found.clamp(low, high)
   if not answer.is_finite() { return exactly(answer) }
 
-  Bracket {
-    below: max(answer.nextafter(-infinity), low),
-    above: min(answer.nextafter(infinity), high),
-    position: 0.5,
-  }
+  // The answer is the best guess at the truth. It's off center at a power of two, and at the end of
+  // the range.
+  below = max(answer.nextafter(-infinity), low)
+  above = min(answer.nextafter(infinity), high)
+  Bracket { below, above, position: (answer - below) / (above - below) }
 }
 
 // Returns the power if a float holds it exactly. The base is positive, and isn't 1.

@@ -23,8 +23,8 @@ test "two decimals are rounded alike on about 1 seed in 280" {
   })
 }
 
-test "two exponentials are rounded alike on about 1 seed in 940" {
-  check_rate(940, "0.00544200384676374", seed => with RandomBits = Seeded(seed) {
+test "two exponentials are rounded alike on about 1 seed in 480" {
+  check_rate(480, "0.00544200384676374", seed => with RandomBits = Seeded(seed) {
     exact(1.002).exp().minus(exact(1).exp())
   })
 }
