@@ -100,6 +100,8 @@ These hold for any operands and any bits. "Arithmetic" is `plus`, `minus`, `time
 - In both cases, if the operands were exact numbers then so is the result.
 - `exp`, `sin`, `cos` and `atan` give an exact result for an exact 0, and `ln` does for an exact 1.
   They give one for nothing else.
+- Arithmetic and the six functions never make an exact number from one that isn't, except as an exact
+  zero times it, or over it if it isn't noise.
 - `min` and `max` are exact just when both numbers are, or an exact one beats every copy of the other.
 
 For arithmetic, these claims call a result exact if it's finite and undoing the operation leaves no
@@ -135,7 +137,7 @@ input but its arguments and `RandomBits`, so the same bits give the same copies.
 
 ## What's only tested
 - The rest of the rule on exact results: a product, quotient or root outside that range or with only
-  some copies exact, and which powers and decimals are exact.
+  some copies exact, which powers and decimals are exact, and the value of an exact power.
 - That an inexact result of arithmetic or `parse` is seen to be inexact, that its copies go to the
   floats on either side of the truth, and that they don't merge when the operands were rounded too.
   Arithmetic is compared with exact fractions copy by copy, on random floats and at the edges of the

@@ -135,6 +135,7 @@ pub fn Number.plus(self, other: Number, label: Str = "") -> Number uses RandomBi
   claim RandomBits.next.calls.size == 1
   claim result.descends_from(self, other, label)
   claim result.stays_near(i => @copies[i] + other.copies[i], @is_exact and other.is_exact)
+  claim if result.is_exact { @is_exact and other.is_exact }
   claim every i in 0..8 {
     if rules.is_exact_sum(@copies[i], other.copies[i]) {
       identical(result.copies[i], @copies[i] + other.copies[i])
@@ -154,6 +155,7 @@ pub fn Number.minus(self, other: Number, label: Str = "") -> Number uses RandomB
   claim RandomBits.next.calls.size == 1
   claim result.descends_from(self, other, label)
   claim result.stays_near(i => @copies[i] - other.copies[i], @is_exact and other.is_exact)
+  claim if result.is_exact { @is_exact and other.is_exact }
   claim every i in 0..8 {
     if rules.is_exact_sum(@copies[i], -other.copies[i]) {
       identical(result.copies[i], @copies[i] - other.copies[i])

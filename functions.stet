@@ -6,6 +6,7 @@ pub fn Number.sqrt(self, label: Str = "") -> Number uses RandomBits {
   claim RandomBits.next.calls.size == 1
   claim result.descends_from(self, self, label)
   claim result.stays_near(i => @copies[i].sqrt(), @is_exact)
+  claim if result.is_exact { @is_exact }
   claim if @is_noise() {
     result.history.has(Warning { trouble: :function_of_noise, label })
   }
@@ -23,6 +24,7 @@ pub fn Number.sqrt(self, label: Str = "") -> Number uses RandomBits {
 pub fn Number.pow(self, exponent: Number, label: Str = "") -> Number uses RandomBits {
   claim RandomBits.next.calls.size == 1
   claim result.descends_from(self, exponent, label)
+  claim if result.is_exact { @is_exact and exponent.is_exact }
 
   // Each copy is next to the library's answer for its own arguments, unless that power was found to
   // be exact.
