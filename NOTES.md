@@ -4,8 +4,18 @@
 - **Should the size of noise always be noise?** If a sum is just halfway between two floats, as that
   of the floats 0.1 and 0.2 is, taking its terms away again leaves copies that differ only in sign.
   The absolute value then prints fifteen wrong digits on every seed, with a cancellation warning.
+  That's common: it happens to a quarter of the sums of two floats from 0.1, 0.2 and so on to 9.9.
   Rules 1, 2 and 4 fix those copies and how they compare, so a cure would have to bend one of them, or
   have a number remember more than its copies show. For now it's a limit, which README.md gives.
+- **Should the sine of an angle that's in doubt by a radian be noise?** Today it has a warning, and
+  prints any digits that its copies share by luck. Hiding them would take the same kind of cure.
+- **Should a comparison be unstable whenever rounded copies tie?** Today it's firm if all eight vote
+  alike, which for two numbers between the same floats can be wrong on 1 seed in 10. The alternative
+  bends rule 4, and would also doubt true answers, such as that 1 + 1e-30 is at least 1.
+- **Should an exact zero to a rounded power be exact?** Today `exact(0).pow(parse("2.2"))` prints
+  `noise`, as a zero that came from rounded numbers. It could be 0, as an exact zero's products are.
+- **Should an exact zero times noise have one sign?** Today its copies keep the signs that plain floats
+  give, so 1 over it is noise. With one sign, that would be an infinity, perhaps the wrong one.
 
 ## Rules that must always hold
 1. A result that a float can hold exactly is never perturbed.

@@ -67,8 +67,14 @@ when the last digits matter.
 **A second seed doesn't help with a tie.** The sum of the floats 0.1 and 0.2 is just halfway between
 two floats. Take both terms away again, and every copy is 2.8e-17 above zero or below it. That prints
 `noise`, but its absolute value prints `2.77555756156289e-17` on every seed, with a cancellation
-warning. So look at a difference before you take its size. Subtracting the float nearest the truth
-from one operation's result on exact numbers is safe: if it was rounded, the size is always `noise`.
+warning. A quarter of the sums of two floats from 0.1, 0.2 and so on to 9.9 do the same, and a near
+tie, such as 1 plus 0.003, prints fewer wrong digits. So look at a difference before you take its
+size. Subtracting the float nearest the truth from one operation's result on exact numbers is safe:
+if it was rounded, the size is always `noise`.
+
+**A close comparison can be firm by chance,** and far more often than copies coincide, since copies
+that tie vote with one side. `parse("0.1").greater_than(parse("0.09999999999999999999"))` is `no`,
+with no warning, on 1 seed in 10. Where a close call matters, also ask if the difference `is_noise()`.
 
 **Digits that follow a division by noise may all be wrong,** on any seed, since the true divisor may
 be far nearer to zero than any copy is. Don't trust a number that has that warning.
@@ -149,7 +155,7 @@ input but its arguments and `RandomBits`, so the same bits give the same copies.
   integers, which don't use the library's versions.
 - That a loop which repeats one of the six functions prints only true digits.
 - How many digits a number has, and that every copy is within one unit of the last digit printed.
-- That the weighted copies are right on average, the table of rates above (on 100,000 seeds), and the
-  two limits that follow it.
+- That the weighted copies are right on average, the table of rates above (on 100,000 seeds), and an
+  example of each limit in bold that follows it.
 - When the other warnings are raised, that those for noise are raised only for noise, and the text of
   reports.

@@ -47,6 +47,23 @@ test "those of a tie's error do on every seed" (seed: u64) with RandomBits = See
   expect error_of_a_tie().abs().report() == "2.77555756156289e-17 (severe cancellation)"
 }
 
+test "a near tie's error prints one wrong digit" (seed: u64) with RandomBits = Seeded(seed) {
+  error = exact(1).plus(exact(0.003)).minus(exact(1)).minus(exact(0.003))
+  expect error.abs().report() == "1e-16 (severe cancellation)"
+}
+
+test "decimals between the same two floats get a firm wrong answer on about 1 seed in 10" {
+  var count = 0
+  for seed in 0..10_000 {
+    with RandomBits = Seeded(seed) {
+      verdict = parse("0.1").greater_than(parse("0.09999999999999999999"))
+      count += Int(verdict.report() == "no")
+    }
+  }
+
+  expect 850 < count < 1150
+}
+
 test "the digits after a division by noise may all be wrong" with RandomBits = Seeded(1) {
   // The truth is 1e10 + 1.
   total = exact(1e-30).over(error_of_a_tie().plus(exact(1e-40))).plus(exact(1))
