@@ -1,5 +1,6 @@
-import doubt { Number, RandomBits, Seeded, Trouble, Warning, exact, with_copies }
+import doubt { Number, RandomBits, Seeded, Trouble, exact, with_copies }
 import random
+import ./calculations { Operation, Step, spans_a_unit }
 
 with RandomBits = Seeded(1)
 
@@ -141,66 +142,6 @@ test "a cancellation is reported just when NOTES.md says" (seed: u64) {
   }
 }
 
-type Slot = Int where 0 <= it < 6
-
-type Operation =
-  | plus
-  | minus
-  | times
-  | over
-  | sqrt
-  | pow
-  | exp
-  | ln
-  | sin
-  | cos
-  | atan
-  | negated
-  | abs
-  | min
-  | max
-  | choose
-  | after
-  | spoil
-
-// `choose` and `after` use a comparison of the last two slots.
-data Step { operation: Operation, left: Slot, right: Slot, target: Slot, low: Slot, high: Slot }
-
-// Returns a step's result, and the warnings that it should have inherited.
-fn Step.run(self, slots: [Number; 6], label: Str) -> (Number, List<Warning>) {
-  (a, b) = (slots[@left], slots[@right])
-  (one, both) = (a.warnings(), a.warnings() + b.warnings())
-  verdict = slots[@low].less_than(slots[@high], "comparison before {label}")
-  match @operation {
-    :plus => (a.plus(b, label), both)
-    :minus => (a.minus(b, label), both)
-    :times => (a.times(b, label), both)
-    :over => (a.over(b, label), both)
-    :sqrt => (a.sqrt(label), one)
-    :pow => (a.pow(b, label), both)
-    :exp => (a.exp(label), one)
-    :ln => (a.ln(label), one)
-    :sin => (a.sin(label), one)
-    :cos => (a.cos(label), one)
-    :atan => (a.atan(label), one)
-    :negated => (a.negated(), one)
-    :abs => (a.abs(), one)
-    :min => (a.min(b), both)
-    :max => (a.max(b), both)
-    :choose => {
-      chosen = match verdict.answer() {
-        :yes => one
-        :no => b.warnings()
-        :unstable => both
-      }
-
-      (verdict.choose(a, b), chosen + verdict.warnings())
-    }
-    :after => (a.after(verdict), one + verdict.warnings())
-    :spoil => (third().minus(exact(0.3333333), label), List<Warning>())
-  }
-}
-
 // The warning for noise that NOTES.md says an operation gives.
 fn trouble_with_noise(operation: Operation, a: Number, b: Number) -> Trouble? {
   match operation {
@@ -211,11 +152,6 @@ fn trouble_with_noise(operation: Operation, a: Number, b: Number) -> Trouble? {
     :pow if spans_a_unit(b) and a.copies.any(x => x < 0.0) => :function_of_noise
     else => none
   }
-}
-
-fn spans_a_unit(number: Number) -> Bool {
-  values = number.copies
-  values.all(x => not x.is_nan()) and values.any(x => values.any(y => x - y >= 1.0))
 }
 
 test "a result has its operands' warnings, and otherwise only its own" (steps: List<Step>) {
