@@ -1,0 +1,59 @@
+// A residual's true value is 0, so any digit that's printed for its size is wrong.
+import doubt { Number, RandomBits, Seeded, exact }
+
+// The sum is just halfway between two floats, so each copy is 2.8e-17 or its negation.
+fn residual() -> Number {
+  exact(0.1).plus(exact(0.2)).minus(exact(0.1)).minus(exact(0.2))
+}
+
+test "the size of a residual is noise" (seed: u64) with RandomBits = Seeded(seed) {
+  d = residual()
+  expect d.abs().report() == "noise (severe cancellation)" and d.abs().digits() == 0
+  expect "{d.times(d)}" == "noise"
+  expect "{d.pow(exact(2))}" == "noise"
+  expect "{d.max(d.negated())}" == "noise"
+  expect "{d.less_than(exact(0)).choose(d.negated(), d)}" == "noise"
+}
+
+test "so is that size as a percentage, or in a norm" (seed: u64) with RandomBits = Seeded(seed) {
+  d = residual()
+  expect "{d.abs().over(exact(0.3)).times(exact(100))}" == "noise"
+  expect "{exact(0).max(d.abs())}" == "noise"
+
+  third = exact(1).over(exact(3))
+  z = third.minus(third)
+  expect "{exact(0).plus(d.times(d)).plus(z.times(z)).sqrt()}" == "noise"
+}
+
+test "the size of a root's residual is noise" {
+  // Its copies differ only in sign on about 1 seed in 170.
+  for seed in 0..100_000 {
+    with RandomBits = Seeded(seed) {
+      r = exact(2).sqrt()
+      expect "{r.times(r).minus(exact(2)).abs()}" == "noise"
+    }
+  }
+}
+
+test "dividing by a residual's size is reported" (seed: u64) with RandomBits = Seeded(seed) {
+  size = residual().abs()
+  expect exact(1).over(size).warnings().any(warning => warning.trouble is :division_by_noise)
+  expect exact(0).over(size).report() == "noise (severe cancellation; division by noise)"
+}
+
+test "a residual's size keeps its value and its votes" (seed: u64) with RandomBits = Seeded(seed) {
+  size = residual().abs()
+  expect size.value() == (1.0).ldexp(-55) and size.copies == [size.value(); 8]
+  expect size.less_than(exact(1e-15)).answer() == :yes
+  expect size.greater_than(exact(0)).answer() == :yes
+}
+
+test "digits can come back after a residual" (seed: u64) with RandomBits = Seeded(seed) {
+  size = residual().abs()
+  expect size.plus(exact(1)).report() == "1.00000000000000 (severe cancellation)"
+  expect size.times(exact(0)).is_exact and "{size.times(exact(0))}" == "0"
+
+  n = residual().times(exact((1.0).ldexp(65)))
+  expect n.copies.all(x => x.abs() == 1024.0)
+  expect "{exact(1).minus(n).plus(n)}" == "1.00000000000000"
+}
