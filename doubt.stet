@@ -243,6 +243,9 @@ pub fn Number.abs(self) -> Number {
   claim every i in 0..8 { identical(result.copies[i], @copies[i].abs()) }
   claim result.is_exact == @is_exact
 
+  // Taking the size of noise can't give it digits.
+  claim if @is_noise() { result.is_noise() or result.copies.all(x => x == F64.infinity()) }
+
   Number { ..self, copies: copies.map(@copies, x => x.abs()) }
 }
 

@@ -1,5 +1,6 @@
 // A residual's true value is 0, so any digit that's printed for its size is wrong.
 import doubt { Number, RandomBits, Seeded, exact }
+import random
 
 // The sum is just halfway between two floats, so each copy is 2.8e-17 or its negation.
 fn residual() -> Number {
@@ -56,4 +57,56 @@ test "digits can come back after a residual" (seed: u64) with RandomBits = Seede
   n = residual().times(exact((1.0).ldexp(65)))
   expect n.copies.all(x => x.abs() == 1024.0)
   expect "{exact(1).minus(n).plus(n)}" == "1.00000000000000"
+}
+
+// Terms with few decimal places often give a tie or a near one. The larger is taken away first,
+// which is exact, so the sum's rounding is all that's left.
+fn random_residual(edit rng: random.Rng) -> Number {
+  terms = List.filled_by(2, _ => F64.from_decimal(rng.between(1, 99), -rng.between(1, 3))).sorted()
+  (small, large) = (exact(terms[0]), exact(terms[1]))
+  large.plus(small).minus(large).minus(small)
+}
+
+fn random_size(edit rng: random.Rng) -> Number {
+  d = random_residual(edit rng)
+  sizes = [
+    d.abs(),
+    d.times(d),
+    d.times(d.over(exact(-3))),
+    d.pow(exact(F64(2 * rng.between(1, 3)))),
+    d.max(d.negated()),
+    d.min(d.negated()),
+    d.less_than(exact(0)).choose(d.negated(), d),
+  ]
+
+  sizes[rng.below(sizes.size)]
+}
+
+test "however residuals are measured and combined, no wrong digit is printed" (seed: u64) {
+  var rng = random.new(seed)
+  with RandomBits = Seeded(seed) {
+    var measure = exact(0)
+    for _ in 0..20 {
+      (size, scale) = (random_size(edit rng), exact(rng.normal()).over(exact(3)))
+
+      // The truth of each is still 0.
+      next = [
+        measure.plus(size),
+        size.minus(measure),
+        measure.abs().max(size.abs()),
+        measure.negated(),
+        scale.times(measure),
+        measure.over(scale),
+        measure.abs().sqrt(),
+        measure.abs().pow(scale.abs()),
+        measure.after(size.less_than(scale)),
+      ]
+
+      for found in next {
+        expect "{found}" == if found.is_exact { "0" } else { "noise" }
+      }
+
+      measure = next[rng.below(next.size)]
+    }
+  }
 }
