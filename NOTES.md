@@ -1,14 +1,8 @@
 # Notes
 
 ## Open questions about the spec
-- **Should the size of noise always be noise?** If a sum is just halfway between two floats, as that
-  of the floats 0.1 and 0.2 is, taking its terms away again leaves copies that differ only in sign.
-  The absolute value then prints fifteen wrong digits on every seed, with a cancellation warning.
-  That's common: it happens to a quarter of the sums of two floats from 0.1, 0.2 and so on to 9.9.
-  Rules 1, 2 and 4 fix those copies and how they compare, so a cure would have to bend one of them, or
-  have a number remember more than its copies show. For now it's a limit, which README.md gives.
 - **Should the sine of an angle that's in doubt by a radian be noise?** Today it has a warning, and
-  prints any digits that its copies share by luck. Hiding them would take the same kind of cure.
+  prints any digits that its copies share by luck. It could be known noise.
 - **Should a comparison be unstable whenever rounded copies tie?** Today it's firm if all eight vote
   alike, which for two numbers between the same floats can be wrong on 1 seed in 10. The alternative
   bends rule 4, and would also doubt true answers, such as that 1 + 1e-30 is at least 1.
@@ -29,6 +23,8 @@
    the float nearest the truth is noise, on every seed.
 8. An exact number's copies are all equal and finite.
 9. A result has no warnings but those that it inherits and those of its own operation.
+10. The absolute value of noise is noise, on every seed. Copies that are all infinite are the
+    exception: their size is one infinity, which is never known noise.
 
 ## Other rules
 - A warning has a kind, and the label that the caller gave the operation, if any.
@@ -38,14 +34,24 @@
   `choose` or `after`.
 - Each operation that may round draws one word of bits, even if its result is exact. `negated`,
   `abs`, `min`, `max`, comparisons and a `parse` that fails draw none.
-- A number has n digits if its copies span less than one part in 10^n of their size, up to 15. The
-  value that's printed is halfway between the lowest copy and the highest.
+- Unless it's known noise, a number has n digits if its copies span less than one part in 10^n of
+  their size, up to 15. The value that's printed is halfway between the lowest copy and the highest.
 - A finite number that no rounding has touched is exact. It has 17 digits, and prints in the fewest
   that read back as it. An exact zero times a finite number, or over one that isn't noise, is exact.
   Each of its copies has the sign that plain floats give, so 1 over an exact zero times noise may be
   noise, and not an infinity.
 - A number with no digits is noise, and prints as `noise`. That includes a zero that came from rounded
   numbers or infinities, even `x.minus(x)`. An infinity or a NaN that every copy has prints as itself.
+- *Known noise* has no digits, whatever its copies show, and is noise in every other rule. Its copies,
+  its `value()` and its votes are those of any other number.
+  - It comes of `abs`, `times`, `min`, `max` or `choose` when every operand has copies of both signs
+    and the result doesn't, and of a positive power of such a base likewise. A zero has neither sign.
+    A power is positive if every copy of its exponent is above zero.
+  - It lasts through `negated`, `abs`, `sqrt`, `after` and a positive power, as either factor, and as
+    a dividend.
+  - It lasts through `plus`, `minus`, `min`, `max` and `choose` if the other number is noise or an
+    exact zero, unless no copy chose it. A copy that ties in `min` or `max` has chosen both.
+  - No other result is known noise, and nor is one that's exact, or one infinity or NaN in every copy.
 - A number has an exponent if it would otherwise end in zeros that may not be its digits, or if it's
   under 1e-6.
 - `pow`, `exp`, `ln`, `sin`, `cos` and `atan` round an inexact result to the standard library's answer

@@ -49,14 +49,12 @@ each (300 for the long sum), the printed value was off by more than one unit in 
 fewer than one run in 1,000. Only rounding is measured, and not errors in your data or method.
 
 **Copies can coincide by chance,** and then 15 digits are printed however many were lost. It happens
-when two close numbers that were rounded alike are subtracted, or when copies that differ only in
-sign lose it to `abs` or a square. These rates are from a million seeds:
+when two close numbers that were rounded alike are subtracted. These rates are from a million seeds:
 
 | Calculation | Truth | On a rare seed, prints | Rate |
 |-|-|-|-|
 | `parse("100.37").minus(parse("100.21"))` | 0.16 | `0.159999999999997`, with no warning | 1 in 280 |
 | `exact(1.002).exp().minus(exact(1).exp())` | 0.00544200384676370 | `0.00544200384676374`, with no warning | 1 in 480 |
-| `r.times(r).minus(exact(2)).abs()`, where `r = exact(2).sqrt()` | 0 | `4.44089209850063e-16`, with a cancellation warning | 1 in 170 |
 
 For other pairs of exponentials, the rate is from about 1 in 350 to 1 in 5,000.
 
@@ -64,13 +62,19 @@ A subtraction that loses four digits or more gets a cancellation warning, unless
 was already noise. One that loses fewer may not. So try a second seed when you see that warning, or
 when the last digits matter.
 
-**A second seed doesn't help with a tie.** The sum of the floats 0.1 and 0.2 is just halfway between
-two floats. Take both terms away again, and every copy is 2.8e-17 above zero or below it. That prints
-`noise`, but its absolute value prints `2.77555756156289e-17` on every seed, with a cancellation
-warning. A quarter of the sums of two floats from 0.1, 0.2 and so on to 9.9 do the same, and a near
-tie, such as 1 plus 0.003, prints fewer wrong digits. So look at a difference before you take its
-size. Subtracting the float nearest the truth from one operation's result on exact numbers is safe:
-if it was rounded, the size is always `noise`.
+**Known noise plus a far smaller number can still print wrong digits,** on every seed. Add the floats
+0.1 and 0.2, take both away again, and every copy of the result `d` is 2.8e-17 or -2.8e-17. Those of
+`size = d.abs()` all agree, so that number remembers that it's noise. Such *known noise* lasts through
+products, roots and sums with other noise, by the rule in NOTES.md. But a sum, `min`, `max` or choice
+with a nonzero number that has digits is judged by its copies again, as is a cosine whose angle's
+copies span less than 1. Only the cancellation warning is left:
+
+| Calculation | Truth | Prints |
+|-|-|-|
+| `size.plus(exact(1e-40))` | 1e-40 | `2.77555756156289e-17` |
+| `size.plus(exact(1e-10))` | 1e-10 | `1.00000027755576e-10` |
+| `size.min(exact(1))` | 0 | `2.77555756156289e-17` |
+| `d.times(exact(9007199254740992)).cos()` | 1 | `0.968912421710645` |
 
 **A close comparison can be firm by chance,** and far more often than copies coincide, since copies
 that tie vote with one side. `parse("0.1").greater_than(parse("0.09999999999999999999"))` is `no`,
@@ -137,6 +141,11 @@ remainder (src/rules.stet). That this means what it should is tested against fra
   `ln`, or as the base of `pow`. Which rounded numbers are noise is only tested.
 - A rounded number has no digits unless its copies are all positive or all negative.
 
+**Noise**
+- If every operand has copies of both signs, the result of `abs`, `times`, `min`, `max` or `choose`
+  has no digits. Nor has a power of such a number whose exponent is above zero in every copy.
+- Noise has no digits, and an infinity or a NaN that every copy has is never noise.
+
 No index or sum in the package's own code can panic. It has seven explicit panics, in reading and
 writing decimals, for cases that should be impossible. The compiler checks that an operation has no
 input but its arguments and `RandomBits`, so the same bits give the same copies.
@@ -154,6 +163,7 @@ input but its arguments and `RandomBits`, so the same bits give the same copies.
   the truth, which it documents for all but `atan`. All six are compared with power series on big
   integers, which don't use the library's versions.
 - That a loop which repeats one of the six functions prints only true digits.
+- That the size of noise whose copies don't have both signs is noise, and how long known noise lasts.
 - How many digits a number has, and that every copy is within one unit of the last digit printed.
 - That the weighted copies are right on average, the table of rates above (on 100,000 seeds), and an
   example of each limit in bold that follows it.

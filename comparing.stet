@@ -79,6 +79,7 @@ pub fn Verdict.report(self) -> Text { @history.appended_to("{self}") }
 // Lets each copy follow its own vote, so that an unstable choice costs the digits on which the two
 // numbers differ. A number that no copy chose doesn't pass on its warnings.
 pub fn Verdict.choose(self, if_yes: Number, if_no: Number) -> Number {
+  claim result.gains_no_digits(if_yes, if_no)
   claim every i in 0..8 {
     identical(result.copies[i], if @votes[i] { if_yes.copies[i] } else { if_no.copies[i] })
   }
@@ -96,7 +97,13 @@ pub fn Verdict.choose(self, if_yes: Number, if_no: Number) -> Number {
         or (@votes.has(false) and if_no.history.has(warning)))
   }
 
-  select(@votes, if_yes, if_no).after(self)
+  var chosen = select(@votes, if_yes, if_no).after(self)
+  chosen.set_known_noise(
+    chosen.hides_signs_of(if_yes, if_no)
+      or (if_yes.stays_noise_with(if_no) and @votes.has(true))
+      or (if_no.stays_noise_with(if_yes) and @votes.has(false))
+  )
+  chosen
 }
 
 // Returns this number with the warnings of a comparison that it depends on, such as the one that
@@ -112,6 +119,7 @@ pub fn Number.after(self, verdict: Verdict) -> Number {
 // But an exact number only stays exact if it beats a rounded one in every copy. A copy that ties
 // may have been rounded there from the other side.
 pub fn Number.min(self, other: Number) -> Number {
+  claim result.gains_no_digits(self, other)
   claim result.has_just(@history, other.history)
   claim every i in 0..8 {
     (x, a, b) = (result.copies[i], @copies[i], other.copies[i])
@@ -128,6 +136,7 @@ pub fn Number.min(self, other: Number) -> Number {
 }
 
 pub fn Number.max(self, other: Number) -> Number {
+  claim result.gains_no_digits(self, other)
   claim result.has_just(@history, other.history)
   claim every i in 0..8 {
     (x, a, b) = (result.copies[i], @copies[i], other.copies[i])
@@ -166,11 +175,19 @@ fn compare(a: Number, b: Number, label: Str, holds: pure fn(F64, F64) -> Bool) -
 fn extreme(a: Number, b: Number, keeps_first: pure fn(F64, F64) -> Bool) -> Number {
   chosen = select(vote(a, b, keeps_first), a, b)
   has_tie = vote(a, b, (x, y) => x == y).has(true)
-  Number {
+  var found = Number {
     copies: chosen.copies,
     is_exact: if has_tie { a.is_exact and b.is_exact } else { chosen.is_exact },
     history: a.history.union(b.history),
   }
+
+  // A copy that ties has chosen both numbers, so that their order doesn't matter.
+  found.set_known_noise(
+    found.hides_signs_of(a, b)
+      or (a.stays_noise_with(b) and vote(a, b, keeps_first).has(true))
+      or (b.stays_noise_with(a) and vote(b, a, keeps_first).has(true))
+  )
+  found
 }
 
 fn vote(a: Number, b: Number, holds: pure fn(F64, F64) -> Bool) -> [Bool; copy_count] {

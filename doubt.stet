@@ -5,7 +5,7 @@
 
 pub module
 
-part comparing, functions
+part comparing, functions, known_noise
 
 must only panic explicitly
 
@@ -41,10 +41,13 @@ pub type Number {
   pub readonly copies: [F64; 8],
   // Whether the value is finite, and no rounding has had a part in it.
   pub readonly is_exact: Bool,
+  // Whether the number is noise however well its copies agree.
+  is_known_noise: Bool = false,
   history: Warnings,
 }
   // An exact number is one finite value, however it was made.
   claim if @is_exact { rules.are_one_finite_value(@copies) }
+  claim if @is_known_noise { not @is_exact and not rules.are_one_infinity_or_nan(@copies) }
 
 // Takes a float at its binary value, as if it had no error.
 pub fn exact(value: F64) -> Number {
@@ -95,19 +98,22 @@ pub fn Number.digits(self) -> Int {
 
   // Copies that don't agree on a sign share no digit.
   claim if result > 0 and not @is_exact { @copies.all(x => x > 0.0) or @copies.all(x => x < 0.0) }
+  claim if rules.straddle_zero(@copies) or rules.are_one_infinity_or_nan(@copies) { result == 0 }
 
+  if @is_known_noise { return 0 }
   if @is_exact { digits.exact_digits } else { Extent.of(@copies).agreed_digits() }
 }
 
 // Whether rounding has left no digit to trust. A zero that came from rounded numbers is noise, but
 // an infinity or a NaN that every copy has isn't.
 pub fn Number.is_noise(self) -> Bool {
-  claim if @is_exact { not result }
+  claim if @is_exact or rules.are_one_infinity_or_nan(@copies) { not result }
+  claim if result { @digits() == 0 }
 
+  if @is_known_noise { return true }
   if digits.clearly_agree(@copies) { return false }
 
-  first = @copies[0]
-  @digits() == 0 and (first.is_finite() or @copies.any(x => x.bits() != first.bits()))
+  @digits() == 0 and not @is_one_infinity_or_nan()
 }
 
 // Lists the trouble in this number's history. A repeat with the same label is listed once.
@@ -147,6 +153,7 @@ pub fn Number.plus(self, other: Number, label: Str = "") -> Number uses RandomBi
   }
 
   var sum = derive(self, other, arithmetic.sum(@copies, other.copies, RandomBits.next()), label)
+  sum.set_known_noise(@stays_noise_with(other) or other.stays_noise_with(self))
   if is_severe_cancellation(self, other, sum) { sum.history.add(:cancellation, label) }
   sum
 }
@@ -186,6 +193,8 @@ pub fn Number.times(self, other: Number, label: Str = "") -> Number uses RandomB
       and every i in 0..8 { identical(result.copies[i], @copies[i] * other.copies[i]) }
   }
 
+  claim result.gains_no_digits(self, other)
+
   // Only an exact zero can make a product of a rounded number exact.
   claim if result.is_exact {
     (@is_exact and other.is_exact)
@@ -199,6 +208,9 @@ pub fn Number.times(self, other: Number, label: Str = "") -> Number uses RandomB
 
   // Zero times a number is zero, however doubtful that number is.
   if @is_exact_zero() or other.is_exact_zero() { product.is_exact = rounded.is_exact }
+
+  hides_signs = product.hides_signs_of(self, other)
+  product.set_known_noise(@is_known_noise or other.is_known_noise or hides_signs)
   product
 }
 
@@ -227,6 +239,7 @@ pub fn Number.over(self, divisor: Number, label: Str = "") -> Number uses Random
     quotient.is_exact = rounded.is_exact
   }
 
+  quotient.set_known_noise(@is_known_noise)
   quotient
 }
 
@@ -243,10 +256,14 @@ pub fn Number.abs(self) -> Number {
   claim every i in 0..8 { identical(result.copies[i], @copies[i].abs()) }
   claim result.is_exact == @is_exact
 
-  // Taking the size of noise can't give it digits.
-  claim if @is_noise() { result.is_noise() or result.copies.all(x => x == F64.infinity()) }
+  // Taking the size of noise can't give it digits. Noise of one sign is only tested, since the
+  // prover doesn't know that floats round alike on either side of zero.
+  claim result.gains_no_digits(self, self)
+  tested claim if @is_noise() { result.is_noise() or result.copies == [F64.infinity(); 8] }
 
-  Number { ..self, copies: copies.map(@copies, x => x.abs()) }
+  var size = Number { ..self, copies: copies.map(@copies, x => x.abs()), is_known_noise: false }
+  size.set_known_noise(@is_known_noise or size.hides_signs_of(self, self))
+  size
 }
 
 fn Number.is_exact_zero(self) -> Bool { @is_exact and @copies[0] == 0.0 }
@@ -262,6 +279,11 @@ spec fn Number.stays_near(self, plain: pure fn(Index) -> F64, has_exact_operands
     } else {
       true
     }
+}
+
+// Numbers that don't even have a sign can't give a result digits.
+spec fn Number.gains_no_digits(self, a: Number, b: Number) -> Bool {
+  if rules.straddle_zero(a.copies) and rules.straddle_zero(b.copies) { @digits() == 0 }
 }
 
 // A result has all its operands' warnings, and any other has the operation's own label.
@@ -289,7 +311,7 @@ fn derive(a: Number, b: Number, rounded: Rounded, label: Str) -> Number {
   }
 
   claim result.descends_from(a, b, label)
-  claim identical(result.copies, rounded.copies)
+  claim identical(result.copies, rounded.copies) and not result.is_known_noise
   claim result.is_exact == (a.is_exact and b.is_exact and rounded.is_exact)
 
   var history = a.history.union(b.history)

@@ -1,6 +1,6 @@
 // These tests set the copies by hand. Those in tests/ use the package as a caller would.
 import random
-import ./tests/fractions { random_float, read_printed }
+import ./tests/fractions { edge_floats, random_float, read_printed }
 
 // Makes a rounded number with no warnings. The tests in tests/ use it for their operands.
 pub fn with_copies(values: [F64; 8]) -> Number {
@@ -91,6 +91,21 @@ test "a number is noise exactly when it's finite and has no digits" (seed: u64) 
     other = x * (1.0 + rng.float() * rng.float() * rng.float() * rng.normal())
     number = between(x, other, rng.below(8))
     if other.is_finite() { expect number.is_noise() == (number.digits() == 0) }
+  }
+}
+
+test "the size of noise is noise, unless every copy is infinite" {
+  floats = edge_floats() + [F64.infinity(), -F64.infinity(), F64.nan()]
+  for a in floats {
+    // The last three are where a number loses its last digit.
+    for b in floats + [(a * 1.1).nextafter(0.0), a * 1.1, a * 1.099999999999999] {
+      number = between(a, b)
+      if a.abs() == F64.infinity() and b.abs() == F64.infinity() {
+        expect "{number.abs()}" == "Infinity"
+      } else {
+        expect number.abs().is_noise() == number.is_noise()
+      }
+    }
   }
 }
 

@@ -18,6 +18,7 @@ pub fn Number.sqrt(self, label: Str = "") -> Number uses RandomBits {
 
   var root = derive(self, self, arithmetic.square_root(@copies, RandomBits.next()), label)
   if @is_noise() { root.history.add(:function_of_noise, label) }
+  root.set_known_noise(@is_known_noise)
   root
 }
 
@@ -25,6 +26,7 @@ pub fn Number.pow(self, exponent: Number, label: Str = "") -> Number uses Random
   claim RandomBits.next.calls.size == 1
   claim result.descends_from(self, exponent, label)
   claim if result.is_exact { @is_exact and exponent.is_exact }
+  claim if exponent.copies.all(x => x > 0.0) { result.gains_no_digits(self, self) }
 
   // Each copy is next to the library's answer for its own arguments, unless that power was found to
   // be exact.
@@ -67,6 +69,9 @@ pub fn Number.pow(self, exponent: Number, label: Str = "") -> Number uses Random
   // A negative number's powers alternate in sign.
   is_sign_lost = @copies.any(x => x < 0.0) and exponent.may_skip_periods()
   if @is_noise() or is_sign_lost { power.history.add(:function_of_noise, label) }
+
+  is_positive = exponent.copies.all(x => x > 0.0)
+  power.set_known_noise(is_positive and (@is_known_noise or power.hides_signs_of(self, self)))
   power
 }
 

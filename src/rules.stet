@@ -29,6 +29,20 @@ pub spec fn are_one_finite_value(copies: [F64; 8]) -> Bool {
   every i in 0..8 { copies[i] == copies[0] and copies[i].is_finite() }
 }
 
+pub spec fn are_one_infinity_or_nan(copies: [F64; 8]) -> Bool {
+  opaque
+
+  every i in 0..8 {
+    identical(copies[i], copies[0]) and not copies[i].is_finite()
+  }
+}
+
+pub spec fn straddle_zero(copies: [F64; 8]) -> Bool {
+  opaque
+
+  (any i in 0..8 { copies[i] < 0.0 }) and any i in 0..8 { copies[i] > 0.0 }
+}
+
 pub proof fn only_zeros_can_differ(copies: [F64; 8]) {
   claim if are_one_finite_value(copies) and copies[0] != 0.0 {
     every i in 0..8 { identical(copies[i], copies[0]) }

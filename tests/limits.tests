@@ -29,27 +29,26 @@ test "two exponentials are rounded alike on about 1 seed in 480" {
   })
 }
 
-test "the copies of a root's error differ only in sign on about 1 seed in 170" {
-  report = "4.44089209850063e-16 (severe cancellation)"
-  check_rate(170, report, seed => with RandomBits = Seeded(seed) {
-    r = exact(2).sqrt()
-    r.times(r).minus(exact(2)).abs()
-  })
-}
-
 // The sum is just halfway between two floats, and the truth is 0.
 fn error_of_a_tie() -> Number {
   exact(0.1).plus(exact(0.2)).minus(exact(0.1)).minus(exact(0.2))
 }
 
-test "those of a tie's error do on every seed" (seed: u64) with RandomBits = Seeded(seed) {
-  expect error_of_a_tie().is_noise()
-  expect error_of_a_tie().abs().report() == "2.77555756156289e-17 (severe cancellation)"
+test "known noise gets wrong digits from a number that has digits" (seed: u64) {
+  with RandomBits = Seeded(seed) {
+    // The true values are 1e-40, 1e-10 and 0.
+    size = error_of_a_tie().abs()
+    expect size.plus(exact(1e-40)).report() == "2.77555756156289e-17 (severe cancellation)"
+    expect size.plus(exact(1e-10)).report() == "1.00000027755576e-10 (severe cancellation)"
+    expect size.min(exact(1)).report() == "2.77555756156289e-17 (severe cancellation)"
+  }
 }
 
-test "a near tie's error prints one wrong digit" (seed: u64) with RandomBits = Seeded(seed) {
-  error = exact(1).plus(exact(0.003)).minus(exact(1)).minus(exact(0.003))
-  expect error.abs().report() == "1e-16 (severe cancellation)"
+test "a cosine hides that a tie's copies differ in sign" (seed: u64)
+    with RandomBits = Seeded(seed) {
+  // The truth is 1.
+  angle = error_of_a_tie().times(exact((1.0).ldexp(53)))
+  expect angle.cos().report() == "0.968912421710645 (severe cancellation)"
 }
 
 test "decimals between the same two floats get a firm wrong answer on about 1 seed in 10" {

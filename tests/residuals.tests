@@ -26,6 +26,11 @@ test "so is that size as a percentage, or in a norm" (seed: u64) with RandomBits
   expect "{exact(0).plus(d.times(d)).plus(z.times(z)).sqrt()}" == "noise"
 }
 
+test "the size of a near tie's residual is noise" (seed: u64) with RandomBits = Seeded(seed) {
+  error = exact(1).plus(exact(0.003)).minus(exact(1)).minus(exact(0.003))
+  expect error.abs().report() == "noise (severe cancellation)"
+}
+
 test "the size of a root's residual is noise" {
   // Its copies differ only in sign on about 1 seed in 170.
   for seed in 0..100_000 {

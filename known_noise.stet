@@ -1,0 +1,38 @@
+// Noise whose copies may agree, such as the size of a number whose copies differ only in sign. The
+// copies can't show that it's noise, so the number remembers. NOTES.md gives the rule.
+
+part of doubt
+
+// An exact result is never known noise, and nor is an infinity or a NaN that every copy has.
+inline fn Number.set_known_noise(edit self, has_cause: Bool) {
+  @is_known_noise = has_cause and not @is_exact and not @is_one_infinity_or_nan()
+}
+
+inline fn Number.is_one_infinity_or_nan(self) -> Bool {
+  claim result == rules.are_one_infinity_or_nan(@copies)
+
+  first = @copies[0]
+  not first.is_finite() and @copies.all(x => x.bits() == first.bits())
+}
+
+// Whether this result no longer shows that the sign of each operand was in doubt.
+inline fn Number.hides_signs_of(self, a: Number, b: Number) -> Bool {
+  a.has_both_signs() and b.has_both_signs() and not @has_both_signs()
+}
+
+// This has no branches, since every product and choice asks it.
+inline fn Number.has_both_signs(self) -> Bool {
+  claim result == rules.straddle_zero(@copies)
+
+  var signs: u64 = 0
+  for x in @copies {
+    signs |= (if x < 0.0 { 1 } else { 0 }) | (if x > 0.0 { 2 } else { 0 })
+  }
+
+  signs == 3
+}
+
+// Whether this is known noise, and the other number has no digits to bring to a sum or a choice.
+fn Number.stays_noise_with(self, other: Number) -> Bool {
+  @is_known_noise and (other.is_noise() or other.is_exact_zero())
+}
