@@ -7,6 +7,9 @@ pub fn with_copies(values: [F64; 8]) -> Number {
   Number { copies: values, is_exact: false, history: Warnings.empty() }
 }
 
+// A caller can't tell known noise from other noise until a later result has hidden it.
+pub fn is_known_noise(number: Number) -> Bool { number.is_known_noise }
+
 fn between(low: F64, high: F64, high_index: Index = 5) -> Number {
   var values = [low; 8]
   values[high_index] = high

@@ -1,0 +1,79 @@
+// Holds every operation to the rule for known noise in NOTES.md, so that noise is neither forgotten
+// too soon, nor kept where digits could come back.
+import doubt { Number, RandomBits, Seeded, exact, is_known_noise, with_copies }
+import random
+import ./calculations { Step, random_step }
+
+with RandomBits = Seeded(1)
+
+fn has_both_signs(number: Number) -> Bool {
+  number.copies.any(x => x < 0.0) and number.copies.any(x => x > 0.0)
+}
+
+fn should_be_known_noise(step: Step, slots: [Number; 6], found: Number) -> Bool {
+  if found.is_exact or "{with_copies(found.copies)}" is "Infinity" | "-Infinity" | "NaN" {
+    return false
+  }
+
+  (a, b) = (slots[step.left], slots[step.right])
+  hides_a = has_both_signs(a) and not has_both_signs(found)
+  hides_both = hides_a and has_both_signs(b)
+  a_lasts = is_known_noise(a) and "{b}" is "noise" | "0"
+  b_lasts = is_known_noise(b) and "{a}" is "noise" | "0"
+  match step.operation {
+    :negated | :sqrt | :over | :after => is_known_noise(a)
+    :abs => hides_a or is_known_noise(a)
+    :times => hides_both or is_known_noise(a) or is_known_noise(b)
+    :pow => b.copies.all(x => x > 0.0) and (hides_a or is_known_noise(a))
+    :plus | :minus => a_lasts or b_lasts
+    :min | :max =>
+      hides_both or (a_lasts and took_from(found, a)) or (b_lasts and took_from(found, b))
+    :choose => {
+      answer = slots[step.low].less_than(slots[step.high]).answer()
+      hides_both or (a_lasts and answer is not :no) or (b_lasts and answer is not :yes)
+    }
+    :exp | :ln | :sin | :cos | :atan | :spoil => false
+  }
+}
+
+fn took_from(found: Number, source: Number) -> Bool {
+  for k, x in source.copies {
+    if x == found.copies[k] or x.is_nan() { return true }
+  }
+
+  false
+}
+
+// There are few sizes, so that copies often tie or differ only in sign.
+fn random_value(edit rng: random.Rng) -> F64 {
+  sizes = [0.0, 0.0, 1.0, 1.0, 1.001, 2.0, 2.0, 1e-200, 1e200, F64.infinity(), F64.nan()]
+  size = sizes[rng.below(sizes.size)]
+  if rng.chance(0.5) { size } else { -size }
+}
+
+fn random_number(edit rng: random.Rng) -> Number {
+  x = random_value(edit rng)
+  if rng.chance(0.25) { return exact(x) }
+
+  var values = [x; 8]
+  values[rng.below(3)] = [-x, -x, x * 1.001, random_value(edit rng)][rng.below(4)]
+  with_copies(values)
+}
+
+test "a result is known noise just when NOTES.md says" (seed: u64) {
+  var rng = random.new(seed), slots = [exact(0); 6]
+  for _ in 0..300 {
+    if rng.chance(0.5) { slots[rng.below(6)] = random_number(edit rng) }
+
+    step = random_step(edit rng)
+    (found, _) = step.run(slots, "")
+    expect is_known_noise(found) == should_be_known_noise(step, slots, found)
+    if is_known_noise(found) {
+      expect found.is_noise() and found.digits() == 0 and "{found}" == "noise"
+    } else if not found.is_exact {
+      expect "{found}" == "{with_copies(found.copies)}"
+    }
+
+    slots[step.target] = found
+  }
+}
