@@ -114,9 +114,15 @@ test "a function reports its own trouble, and keeps its argument's" {
   expect noise.pow(exact(2)).report() == "noise (severe cancellation; function of noise)"
 }
 
-test "copies that agree only because they're whole periods apart are reported" {
-  // The true values are -0.057, 0.075 and -1.
-  expect parse("1e80").sin("phase").report() == "0.94 (function of noise in phase)"
-  expect parse("1e236").cos().report() == "0.999 (function of noise)"
-  expect exact(-1).pow(parse("9007199254740993")).report() == "1.00000000000000 (function of noise)"
+test "copies that agree only because they're whole periods apart are noise" (seed: u64) {
+  with RandomBits = Seeded(seed) {
+    // The true values are -0.057, 0.075 and -1.
+    sine = parse("1e80").sin("phase")
+    expect sine.report() == "noise (function of noise in phase)"
+    expect parse("1e236").cos().report() == "noise (function of noise)"
+    expect exact(-1).pow(parse("9007199254740993")).report() == "noise (function of noise)"
+
+    expect exact(2).times(sine).report() == "noise (function of noise in phase)"
+    expect exact(1e80).sin().digits() == 15 and exact(1e80).sin().warnings().is_empty()
+  }
 }
