@@ -102,6 +102,7 @@ pub fn Number.sin(self, label: Str = "") -> Number uses RandomBits {
   claim RandomBits.next.calls.size == 1
   claim result.descends_from(self, self, label)
   claim result.follows(self, x => x.sin_full_range().clamp(-1.0, 1.0), 0.0, 0.0)
+  claim result.heeds_own_warning(self, label)
 
   var sine = @apply(elementary.sin, label)
   if @may_skip_periods() { sine.history.add(:function_of_noise, label) }
@@ -112,6 +113,7 @@ pub fn Number.cos(self, label: Str = "") -> Number uses RandomBits {
   claim RandomBits.next.calls.size == 1
   claim result.descends_from(self, self, label)
   claim result.follows(self, x => x.cos_full_range().clamp(-1.0, 1.0), 0.0, 1.0)
+  claim result.heeds_own_warning(self, label)
 
   var cosine = @apply(elementary.cos, label)
   if @may_skip_periods() { cosine.history.add(:function_of_noise, label) }
@@ -131,6 +133,12 @@ pub fn Number.atan(self, label: Str = "") -> Number uses RandomBits {
 fn Number.may_skip_periods(self) -> Bool {
   extent = Extent.of(@copies)
   extent.high - extent.low >= 1.0
+}
+
+// A result that's the first to warn of a function of noise has no digits beside that warning.
+spec fn Number.heeds_own_warning(self, argument: Number, label: Str) -> Bool {
+  warning = Warning { trouble: :function_of_noise, label }
+  if @history.has(warning) and not argument.history.has(warning) { @digits() == 0 }
 }
 
 // The function's only exact result is `value`, at the argument `point`. Any other copy is the

@@ -148,15 +148,15 @@ test "however near an argument is to an exact case, its result is rounded" {
 
 // Checks a result whose true argument lay between its argument's copies.
 fn check_digits(found: Number, truth: Truth?) {
-  if found.digits() == 0 or not found.warnings().is_empty() { return }
+  if found.digits() == 0 { return }
 
   // Both copies can fall short of a peak that's between them, so the later digits may be wrong.
-  value = truth?.value else panic("a result with no true value has digits and no warning")
+  value = truth?.value else panic("a result with no true value has digits")
   (printed, unit, _) = read_printed("{found}")
   expect printed.minus(value).to_float().abs() <= unit.to_float() + value.to_float().abs() / 8.0
 }
 
-test "however rough an argument is, a result is near the truth, or shows doubt" (seed: u64) {
+test "however rough an argument is, a result is near the truth, or has no digits" (seed: u64) {
   var rng = random.new(seed)
   for _ in 0..3 {
     // These widths include whole periods of a sine, and of a power of -1.
