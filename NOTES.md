@@ -1,8 +1,6 @@
 # Notes
 
 ## Open questions about the spec
-- **Should the sine of an angle that's in doubt by a radian be noise?** Today it has a warning, and
-  prints any digits that its copies share by luck. It could be known noise.
 - **Should a comparison be unstable whenever rounded copies tie?** Today it's firm if all eight vote
   alike, which for two numbers between the same floats can be wrong on 1 seed in 10. The alternative
   bends rule 4, and would also doubt true answers, such as that 1 + 1e-30 is at least 1.
@@ -47,6 +45,8 @@
   - It comes of `abs`, `times`, `min`, `max` or `choose` when every operand has copies of both signs
     and the result doesn't, and of a positive power of such a base likewise. A zero has neither sign.
     A power is positive if every copy of its exponent is above zero.
+  - It also comes of a sine, a cosine or a negative number's power that warns because its argument's
+    copies span 1 or more.
   - It lasts through `negated`, `abs`, `sqrt`, `after` and a positive power, as either factor, and as
     a dividend.
   - It lasts through `plus`, `minus`, `min`, `max` and `choose` if the other number is noise or an

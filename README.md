@@ -64,16 +64,18 @@ when the last digits matter.
 
 **Known noise plus a far smaller number can still print wrong digits,** on every seed. Add the floats
 0.1 and 0.2, take both away again, and every copy of the result `d` is 2.8e-17 or -2.8e-17. Those of
-`size = d.abs()` all agree, so that number remembers that it's noise. Such *known noise* lasts through
-products, roots and sums with other noise, by the rule in NOTES.md. But a sum, `min`, `max` or choice
-with a nonzero number that has digits is judged by its copies again, as is a cosine whose angle's
-copies span less than 1. Only the cancellation warning is left:
+`size = d.abs()` all agree, so that number remembers that it's noise. So does the sine or cosine of an
+angle whose copies span a radian. Such *known noise* lasts through products, roots and sums with other
+noise, by the rule in NOTES.md. But its sum, `min`, `max` or choice with a nonzero number that has
+digits is judged by the copies again. So is the cosine of noise that spans less than a radian. Then
+only a warning is left to show the trouble:
 
 | Calculation | Truth | Prints |
 |-|-|-|
 | `size.plus(exact(1e-40))` | 1e-40 | `2.77555756156289e-17` |
 | `size.plus(exact(1e-10))` | 1e-10 | `1.00000027755576e-10` |
 | `size.min(exact(1))` | 0 | `2.77555756156289e-17` |
+| `parse("1e80").sin().plus(exact(1))` | 0.943 | `1.9` |
 | `d.times(exact(9007199254740992)).cos()` | 1 | `0.968912421710645` |
 
 **A close comparison can be firm by chance,** and far more often than copies coincide, since copies
@@ -82,10 +84,6 @@ with no warning, on 1 seed in 10. Where a close call matters, also ask if the di
 
 **Digits that follow a division by noise may all be wrong,** on any seed, since the true divisor may
 be far nearer to zero than any copy is. Don't trust a number that has that warning.
-
-**So may those of a function of noise.** The floats on either side of 1e80 are many turns apart, and
-happen to have much the same sine. So `parse("1e80").sin()` reports `0.94 (function of noise)` on
-every seed, though the truth is -0.057. An angle gets that warning once its copies span a radian.
 
 Six copies are rounded on the toss of a coin, so that even the smallest error shows. Two are
 weighted toward the nearer float, so that an error which repeats in a loop can't carry all eight
@@ -144,6 +142,7 @@ remainder (src/rules.stet). That this means what it should is tested against fra
 **Noise**
 - If every operand has copies of both signs, the result of `abs`, `times`, `min`, `max` or `choose`
   has no digits. Nor has a power of such a number whose exponent is above zero in every copy.
+- A sine or cosine that adds a warning of a function of noise has no digits.
 - Noise has no digits, and an infinity or a NaN that every copy has is never noise.
 
 No index or sum in the package's own code can panic. It has seven explicit panics, in reading and
@@ -163,7 +162,8 @@ input but its arguments and `RandomBits`, so the same bits give the same copies.
   the truth, which it documents for all but `atan`. All six are compared with power series on big
   integers, which don't use the library's versions.
 - That a loop which repeats one of the six functions prints only true digits.
-- That the size of noise whose copies don't have both signs is noise, and how long known noise lasts.
+- That the size of noise is noise when its copies don't have both signs. (If they're all infinite, the
+  size is `Infinity`.) And just which results are known noise, on drawn calculations.
 - How many digits a number has, and that every copy is within one unit of the last digit printed.
 - That the weighted copies are right on average, the table of rates above (on 100,000 seeds), and an
   example of each limit in bold that follows it.

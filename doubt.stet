@@ -313,6 +313,7 @@ fn derive(a: Number, b: Number, rounded: Rounded, label: Str) -> Number {
   claim result.descends_from(a, b, label)
   claim identical(result.copies, rounded.copies) and not result.is_known_noise
   claim result.is_exact == (a.is_exact and b.is_exact and rounded.is_exact)
+  claim if result.warns_of_noise(label) { a.warns_of_noise(label) or b.warns_of_noise(label) }
 
   var history = a.history.union(b.history)
   if rounded.underflowed { history.add(:underflow, label) }

@@ -71,7 +71,8 @@ pub fn Number.pow(self, exponent: Number, label: Str = "") -> Number uses Random
   if @is_noise() or is_sign_lost { power.history.add(:function_of_noise, label) }
 
   is_positive = exponent.copies.all(x => x > 0.0)
-  power.set_known_noise(is_positive and (@is_known_noise or power.hides_signs_of(self, self)))
+  hides_noise = is_positive and (@is_known_noise or power.hides_signs_of(self, self))
+  power.set_known_noise(is_sign_lost or hides_noise)
   power
 }
 
@@ -102,10 +103,12 @@ pub fn Number.sin(self, label: Str = "") -> Number uses RandomBits {
   claim RandomBits.next.calls.size == 1
   claim result.descends_from(self, self, label)
   claim result.follows(self, x => x.sin_full_range().clamp(-1.0, 1.0), 0.0, 0.0)
-  claim result.heeds_own_warning(self, label)
+  claim if result.warns_of_noise(label) and not @warns_of_noise(label) { result.digits() == 0 }
 
   var sine = @apply(elementary.sin, label)
-  if @may_skip_periods() { sine.history.add(:function_of_noise, label) }
+  is_angle_lost = @may_skip_periods()
+  if is_angle_lost { sine.history.add(:function_of_noise, label) }
+  sine.set_known_noise(is_angle_lost)
   sine
 }
 
@@ -113,10 +116,12 @@ pub fn Number.cos(self, label: Str = "") -> Number uses RandomBits {
   claim RandomBits.next.calls.size == 1
   claim result.descends_from(self, self, label)
   claim result.follows(self, x => x.cos_full_range().clamp(-1.0, 1.0), 0.0, 1.0)
-  claim result.heeds_own_warning(self, label)
+  claim if result.warns_of_noise(label) and not @warns_of_noise(label) { result.digits() == 0 }
 
   var cosine = @apply(elementary.cos, label)
-  if @may_skip_periods() { cosine.history.add(:function_of_noise, label) }
+  is_angle_lost = @may_skip_periods()
+  if is_angle_lost { cosine.history.add(:function_of_noise, label) }
+  cosine.set_known_noise(is_angle_lost)
   cosine
 }
 
@@ -135,10 +140,8 @@ fn Number.may_skip_periods(self) -> Bool {
   extent.high - extent.low >= 1.0
 }
 
-// A result that's the first to warn of a function of noise has no digits beside that warning.
-spec fn Number.heeds_own_warning(self, argument: Number, label: Str) -> Bool {
-  warning = Warning { trouble: :function_of_noise, label }
-  if @history.has(warning) and not argument.history.has(warning) { @digits() == 0 }
+spec fn Number.warns_of_noise(self, label: Str) -> Bool {
+  @history.has(Warning { trouble: :function_of_noise, label })
 }
 
 // The function's only exact result is `value`, at the argument `point`. Any other copy is the
@@ -173,6 +176,7 @@ fn Number.apply(self, function: pure fn(F64) -> Bracket, label: Str) -> Number {
   spec first = function(@copies[0])
 
   claim result.descends_from(self, self, label)
+  claim if result.warns_of_noise(label) { @warns_of_noise(label) }
   claim every i in 0..8 {
     ends = function(@copies[i])
     ends.offers(result.copies[i])

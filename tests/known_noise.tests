@@ -2,7 +2,7 @@
 // too soon, nor kept where digits could come back.
 import doubt { Number, RandomBits, Seeded, exact, is_known_noise, with_copies }
 import random
-import ./calculations { Step, random_step }
+import ./calculations { Step, random_step, spans_a_unit }
 
 with RandomBits = Seeded(1)
 
@@ -24,7 +24,9 @@ fn should_be_known_noise(step: Step, slots: [Number; 6], found: Number) -> Bool 
     :negated | :sqrt | :over | :after => is_known_noise(a)
     :abs => hides_a or is_known_noise(a)
     :times => hides_both or is_known_noise(a) or is_known_noise(b)
+    :pow if a.copies.any(x => x < 0.0) and spans_a_unit(b) => true
     :pow => b.copies.all(x => x > 0.0) and (hides_a or is_known_noise(a))
+    :sin | :cos => spans_a_unit(a)
     :plus | :minus => a_lasts or b_lasts
     :min | :max =>
       hides_both or (a_lasts and took_from(found, a)) or (b_lasts and took_from(found, b))
@@ -32,7 +34,7 @@ fn should_be_known_noise(step: Step, slots: [Number; 6], found: Number) -> Bool 
       answer = slots[step.low].less_than(slots[step.high]).answer()
       hides_both or (a_lasts and answer is not :no) or (b_lasts and answer is not :yes)
     }
-    :exp | :ln | :sin | :cos | :atan | :spoil => false
+    :exp | :ln | :atan | :spoil => false
   }
 }
 

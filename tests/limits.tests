@@ -36,11 +36,12 @@ fn error_of_a_tie() -> Number {
 
 test "known noise gets wrong digits from a number that has digits" (seed: u64) {
   with RandomBits = Seeded(seed) {
-    // The true values are 1e-40, 1e-10 and 0.
+    // The true values are 1e-40, 1e-10, 0 and 0.943.
     size = error_of_a_tie().abs()
     expect size.plus(exact(1e-40)).report() == "2.77555756156289e-17 (severe cancellation)"
     expect size.plus(exact(1e-10)).report() == "1.00000027755576e-10 (severe cancellation)"
     expect size.min(exact(1)).report() == "2.77555756156289e-17 (severe cancellation)"
+    expect parse("1e80").sin().plus(exact(1)).report() == "1.9 (function of noise)"
   }
 }
 
