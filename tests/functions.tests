@@ -102,6 +102,26 @@ test "a power is left alone exactly when a float holds it" {
   }
 }
 
+test "zero to a rounded positive power is exactly zero" (seed: u64) with RandomBits = Seeded(seed) {
+  cases = [
+    (parse("2.2"), "0"),
+    (exact(1).over(exact(3)), "0"),
+    (parse("1.00001").minus(exact(1)), "0 (severe cancellation)"),
+  ]
+
+  for (exponent, report) in cases {
+    found = exact(0).pow(exponent)
+    expect found.report() == report and found.is_exact
+  }
+}
+
+test "zero's other rounded powers aren't exact" (seed: u64) with RandomBits = Seeded(seed) {
+  size = exact(0.1).plus(exact(0.2)).minus(exact(0.1)).minus(exact(0.2)).abs()
+  expect exact(0).pow(parse("-2.2")).report() == "Infinity (division by zero)"
+  expect "{exact(0).pow(size)}" == "noise"
+  expect "{exact(0).pow(exact(F64.infinity()))}" == "noise"
+}
+
 test "a function reports its own trouble, and keeps its argument's" {
   expect exact(0).ln("entropy").report() == "-Infinity (division by zero in entropy)"
   expect exact(-1).ln().report() == "NaN (undefined result)"
