@@ -28,6 +28,11 @@ pub fn Number.pow(self, exponent: Number, label: Str = "") -> Number uses Random
   claim if result.is_exact { @is_exact and exponent.is_exact }
   claim if exponent.copies.all(x => x > 0.0) { result.gains_no_digits(self, self) }
 
+  // Zero to a positive power is exactly zero, so long as the exponent has a digit to trust.
+  claim if @is_exact_zero() and exponent.digits() > 0 and exponent.copies[0] > 0.0 {
+    result.is_exact and result.copies[0] == 0.0
+  }
+
   // Each copy is next to the library's answer for its own arguments, unless that power was found to
   // be exact.
   claim every i in 0..8 {

@@ -1,7 +1,7 @@
 import doubt { Number, RandomBits, Seeded, exact, with_copies }
 import random
 import ./fixed_bits { FixedBits }
-import ./fractions { Fraction, edge_floats, random_float }
+import ./fractions { Fraction, edge_floats, random_copies, random_float }
 
 with RandomBits = Seeded(1)
 
@@ -74,6 +74,27 @@ test "zero times or over a rounded number is exactly zero" {
   expect third.times(exact(0)).is_exact and exact(0).times(third).is_exact
   expect exact(0).over(third).is_exact
   expect not exact(0).times(exact(F64.infinity())).is_exact
+}
+
+test "a zero that doesn't depend on a number's digits is exact" (seed: u64) {
+  var rng = random.new(seed)
+  zero = exact(each(0.0, -0.0))
+  for _ in 0..20 {
+    x = with_copies(random_copies(edit rng))
+    if x.is_noise() { continue }
+
+    size = x.abs()
+    results = [
+      zero.times(x),
+      x.times(zero),
+      zero.over(x),
+      zero.min(size),
+      zero.max(size.negated()),
+      zero.pow(size),
+    ]
+
+    for found in results { expect found.report() == "0" and found.is_exact }
+  }
 }
 
 fn harmonic_sum(seed: i128) -> Number {
