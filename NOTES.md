@@ -4,8 +4,6 @@
 - **Should a comparison be unstable whenever rounded copies tie?** Today it's firm if all eight vote
   alike, which for two numbers between the same floats can be wrong on 1 seed in 10. The alternative
   bends rule 4, and would also doubt true answers, such as that 1 + 1e-30 is at least 1.
-- **Should an exact zero to a rounded power be exact?** Today `exact(0).pow(parse("2.2"))` prints
-  `noise`, as a zero that came from rounded numbers. It could be 0, as an exact zero's products are.
 - **Should an exact zero times noise have one sign?** Today its copies keep the signs that plain floats
   give, so 1 over it is noise. With one sign, that would be an infinity, perhaps the wrong one.
 
@@ -38,6 +36,8 @@
   that read back as it. An exact zero times a finite number, or over one that isn't noise, is exact.
   Each of its copies has the sign that plain floats give, so 1 over an exact zero times noise may be
   noise, and not an infinity.
+- An exact zero to a power that's finite, positive and not noise is an exact zero, with the warnings
+  of both numbers.
 - A number with no digits is noise, and prints as `noise`. That includes a zero that came from rounded
   numbers or infinities, even `x.minus(x)`. An infinity or a NaN that every copy has prints as itself.
 - *Known noise* has no digits, whatever its copies show, and is noise in every other rule. Its copies,

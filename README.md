@@ -109,7 +109,9 @@ These hold for any operands and any bits. "Arithmetic" is `plus`, `minus`, `time
 - `exp`, `sin`, `cos` and `atan` give an exact result for an exact 0, and `ln` does for an exact 1.
   They give one for nothing else.
 - Arithmetic and the six functions never make an exact number from one that isn't, except as an exact
-  zero times it, or over it if it isn't noise.
+  zero times it, over it if it isn't noise, or to its power as follows.
+- An exact zero to a positive power that has a digit is an exact zero. That proof takes the standard
+  library's answer to be finite, which is only tested.
 - `min` and `max` are exact just when both numbers are, or an exact one beats every copy of the other.
 
 For arithmetic, these claims call a result exact if it's finite and undoing the operation leaves no

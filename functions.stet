@@ -25,11 +25,16 @@ pub fn Number.sqrt(self, label: Str = "") -> Number uses RandomBits {
 pub fn Number.pow(self, exponent: Number, label: Str = "") -> Number uses RandomBits {
   claim RandomBits.next.calls.size == 1
   claim result.descends_from(self, exponent, label)
-  claim if result.is_exact { @is_exact and exponent.is_exact }
   claim if exponent.copies.all(x => x > 0.0) { result.gains_no_digits(self, self) }
 
   // Zero to a positive power is exactly zero, so long as the exponent has a digit to trust.
-  claim if @is_exact_zero() and exponent.digits() > 0 and exponent.copies[0] > 0.0 {
+  // No other power of a rounded number, or to one, is exact.
+  spec is_surely_zero = @is_exact_zero() and exponent.digits() > 0 and exponent.copies[0] > 0.0
+
+  claim if result.is_exact { (@is_exact and exponent.is_exact) or is_surely_zero }
+
+  // The library's answers are finite there, but the prover can't see inside it.
+  claim if is_surely_zero and every i in 0..8 { @copies[i].pow(exponent.copies[i]).is_finite() } {
     result.is_exact and result.copies[0] == 0.0
   }
 
@@ -76,6 +81,14 @@ pub fn Number.pow(self, exponent: Number, label: Str = "") -> Number uses Random
   if @is_noise() or is_sign_lost { power.history.add(:function_of_noise, label) }
 
   is_positive = exponent.copies.all(x => x > 0.0)
+  if @is_exact_zero() and is_positive and exponent.digits() > 0 {
+    prove every i in 0..8 {
+      if rounded.is_exact { rounded.copies[i] == 0.0 }
+    }
+
+    power.is_exact = rounded.is_exact
+  }
+
   hides_noise = is_positive and (@is_known_noise or power.hides_signs_of(self, self))
   power.set_known_noise(is_sign_lost or hides_noise)
   power

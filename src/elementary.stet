@@ -50,6 +50,14 @@ pub fn pow(base: F64, exponent: F64) -> Bracket {
       and (result.below.is_finite() or not base.pow(exponent).is_finite())
   }
 
+  claim if base == 0.0 and exponent != 0.0 {
+    if base.pow(exponent).is_finite() and exponent.is_finite() {
+      result.below == 0.0
+    } else {
+      identical(result.below, base.pow(exponent))
+    }
+  }
+
   if exponent == 0.0 { return exactly(1.0) }
 
   nearest = base.pow(exponent)
