@@ -1,18 +1,11 @@
 # Notes
 
-## Open questions about the spec
-- **Should a comparison be unstable whenever rounded copies tie?** Today it's firm if all eight vote
-  alike, which for two numbers between the same floats can be wrong on 1 seed in 10. The alternative
-  bends rule 4, and would also doubt true answers, such as that 1 + 1e-30 is at least 1.
-- **Should an exact zero times noise have one sign?** Today its copies keep the signs that plain floats
-  give, so 1 over it is noise. With one sign, that would be an infinity, perhaps the wrong one.
-
 ## Rules that must always hold
 1. A result that a float can hold exactly is never perturbed.
 2. Any other result of arithmetic is rounded to the float just below it or the one just above, and
    never so that all the copies come out equal. Overflow is the exception (see below).
 3. The same random bits always give the same copies.
-4. A comparison is reported as unstable exactly when its copies disagree.
+4. A comparison is reported as unstable exactly when its copies disagree, ties or not.
 5. A warning is never lost: every value that's derived from a value or a comparison has its warnings.
 6. No digit is printed that the copies don't agree on, to within one unit in the last place.
 7. When `pow`, `exp`, `ln`, `sin`, `cos` or `atan` rounds a result of exact numbers, its distance from
