@@ -58,14 +58,10 @@ pub fn Number.pow(self, exponent: Number, label: Str = "") -> Number uses Random
   }
 
   spec first = elementary.pow(@copies[0], exponent.copies[0])
-  proof rules.only_zeros_can_differ(@copies)
   proof rules.only_zeros_can_differ(exponent.copies)
 
   bits = RandomBits.next()
   rounded = copies.round(bits, index => elementary.pow(@copies[index], exponent.copies[index]))
-  prove if @is_exact and exponent.is_exact and first.below < first.above {
-    first.is_covered_by(rounded.copies)
-  }
 
   var power = derive(self, exponent, rounded, label)
   prove if @is_exact

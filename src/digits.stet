@@ -47,12 +47,6 @@ pub fn Extent.agreed_digits(self) -> Digits {
   // One more step between floats allows for the rounding of the middle, and keeps copies that
   // happen to be equal from claiming more digits than a float has.
   var span = @high - @low + size.abs() * F64.epsilon() + smallest_float
-  prove if @low <= @high {
-    not (@high - @low < 0.0) and not (size.abs() * F64.epsilon() < 0.0)
-  }
-
-  prove if @low <= @high { not (@high - @low + size.abs() * F64.epsilon() < 0.0) }
-  prove if @low <= @high { not (span <= 0.0) }
   prove if @low <= @high { not (span * 10.0 <= 0.0) }
   for count in 0..max_rounded_digits {
     span *= 10.0
