@@ -65,10 +65,10 @@ when the last digits matter.
 **Known noise plus a far smaller number can still print wrong digits,** on every seed. Add the floats
 0.1 and 0.2, take both away again, and every copy of the result `d` is 2.8e-17 or -2.8e-17. Those of
 `size = d.abs()` all agree, so that number remembers that it's noise. So does the sine or cosine of an
-angle whose copies span a radian. Such *known noise* lasts through products, roots and sums with other
-noise, by the rule in NOTES.md. But its sum, `min`, `max` or choice with a nonzero number that has
-digits is judged by the copies again. So is the cosine of noise that spans less than a radian. Then
-only a warning is left to show the trouble:
+angle whose copies span a radian. Such *known noise* stays noise when it's scaled, rooted or added to
+other noise, by the rule in NOTES.md. But its sum, `min`, `max` or choice with a nonzero number that
+has digits is judged by the copies again, so a larger number can get wrong digits too. So can the
+cosine of noise that spans less than a radian. These keep their warnings, and print:
 
 | Calculation | Truth | Prints |
 |-|-|-|
