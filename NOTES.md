@@ -14,6 +14,12 @@
 9. A result has no warnings but those that it inherits and those of its own operation.
 10. The absolute value of noise is noise, on every seed. Copies that are all infinite are the
     exception: their size is one infinity, which is never known noise.
+11. A number's losses are each at least 1, and add up to exactly the digits that it has lost, however
+    it was made.
+12. No place is blamed that had no part in the number: each is its source's, its own operation's, or a
+    stage name that it was given.
+13. Places never change a copy, a count of digits, a warning or a report.
+14. However long a calculation runs, remembering places doesn't make it ever slower or larger.
 
 ## Other rules
 - A warning has a kind, and the label that the caller gave the operation, if any.
@@ -22,7 +28,7 @@
 - A package can't see its caller's `if`. So a comparison's warnings reach a value only through
   `choose` or `after`.
 - Each operation that may round draws one word of bits, even if its result is exact. `negated`,
-  `abs`, `min`, `max`, comparisons and a `parse` that fails draw none.
+  `abs`, `min`, `max`, `in_stage`, comparisons and a `parse` that fails draw none.
 - Unless it's known noise, a number has n digits if its copies span less than one part in 10^n of
   their size, up to 15. The value that's printed is halfway between the lowest copy and the highest.
 - A finite number that no rounding has touched is exact. It has 17 digits, and prints in the fewest
@@ -67,3 +73,22 @@
     operand is zero, so that includes `ln` of zero.
   - `underflow`: a copy is rounded to less than the smallest normal float.
   - `undefined`: a copy is NaN, and its operands weren't.
+- A rounded number with n digits has *lost* 15 - n, from the 15th backward. Noise has lost all 15. An
+  exact number has lost none, and nor has an infinity or a NaN that every copy has.
+- Each lost digit has a *place*, which is a label and may be empty. A digit that the result's source
+  had lost too keeps its place. Any other gets the operation's label: for `choose` that's the
+  comparison's, and for an operation that takes none it's empty. A digit that comes back forgets its
+  place.
+- The *source* is the only operand, if there's one. `parse` has none, and a verdict is never one. Of two
+  operands, the first of these rules that separates them decides:
+  1. In `min`, `max` or `choose`, a number that no copy chose isn't the source. A copy that ties in
+     `min` or `max` has chosen both.
+  2. In those, `plus` and `minus`, it's the one whose copies span more, unless a copy of either isn't
+     finite. A span is rounded to a float's precision, but never overflows.
+  3. It's the one that has lost more digits.
+  4. It's the first, which for `choose` is the number for yes.
+- `in_stage` makes a name the place of each lost digit whose place was empty, and changes nothing else.
+- `losses()` lists each place once with its count, the largest first. Of equal counts, the place that
+  holds the digit nearest the 15th comes first.
+- `explanation()` is the report. If there are losses, `; digits lost: ` follows, and then the losses,
+  joined by `, `. Each reads like `5 in gap`, or `5 unlabeled` for the empty place.
