@@ -23,5 +23,14 @@ fn main() {
     measure("cos", third, x => x.cos())
     measure("compare and choose", third, x => x.less_than(factor).choose(x, factor))
     measure("plus, with warnings", troubled, x => x.plus(troubled))
+    measure("minus", third, x => x.minus(factor))
+    measure("negated", third, x => x.negated())
+    measure("abs", third, x => x.abs())
+    measure("max", third, x => x.max(factor))
+
+    // These lose a few digits on every pass, with no warning.
+    near = exact(100).plus(third)
+    measure("minus, losing digits", third, _ => near.minus(exact(100), "change"))
+    measure("regain and lose", third, x => x.plus(exact(100), "up").minus(exact(100), "down"))
   }
 }
