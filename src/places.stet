@@ -1,0 +1,58 @@
+// Where a number lost its digits.
+
+must only panic explicitly
+
+import ./digits { max_rounded_digits }
+
+// A number of lost digits. A lost digit is known by how many were lost before it, so the 15th is 0.
+pub type Count = Int where 0 <= it <= max_rounded_digits
+
+// `place` is a label or a stage's name, and is empty if the digits have neither.
+pub data Loss { place: Text, count: Int }
+
+// The place of each of the first `count` lost digits. Numbers share their runs, so only a loss in a
+// new place allocates. When digits come back, their runs are ignored until the next loss drops
+// them.
+pub type Places { pub readonly count: Count, latest: Frozen<Run>? }
+
+// The digits from `start` up to the next run have this place. Those before any run have an empty
+// one.
+type Run { start: Count, place: Text, earlier: Frozen<Run>? }
+
+pub fn Places.empty() -> Places { Places { count: 0, latest: none } }
+
+// Returns the places of a result that has lost `count` digits, and whose source had these.
+pub fn Places.passed_on(self, count: Count, label: Str) -> Places {
+  Places { count, latest: if count <= @count { @latest } else { with_run(@latest, @count, label) } }
+}
+
+// Lists each place once, the largest count first. A tie goes to the earliest lost digit.
+pub fn Places.losses(self) -> List<Loss> {
+  var losses = List<Loss>()
+  for digit in 0..@count {
+    place = place_in(@latest, digit)
+    if losses.find_where(loss => loss.place == place) is some(index) {
+      losses[index].count += 1
+    } else {
+      losses.push(Loss { place, count: 1 })
+    }
+  }
+
+  losses.sort_by(loss => -loss.count)
+  losses
+}
+
+fn place_in(runs: Frozen<Run>?, digit: Count) -> Text {
+  run = runs else return ""
+  if run.start <= digit { run.place } else { place_in(run.earlier, digit) }
+}
+
+// Gives this place to every digit from `start` on.
+fn with_run(runs: Frozen<Run>?, start: Count, place: Str) -> Frozen<Run>? {
+  match runs {
+    some(run) if run.start >= start => with_run(run.earlier, start, place)
+    some(run) if run.place == place => runs
+    none if place.is_empty() => none
+    else => Frozen.of(Run { start, place, earlier: runs })
+  }
+}
