@@ -97,13 +97,14 @@ pub fn Verdict.choose(self, if_yes: Number, if_no: Number) -> Number {
         or (@votes.has(false) and if_no.history.has(warning)))
   }
 
-  var chosen = select(@votes, if_yes, if_no).after(self)
+  var chosen = select(@votes, if_yes, if_no)
+  chosen.history = chosen.history.union(@history)
   chosen.set_known_noise(
     chosen.hides_signs_of(if_yes, if_no)
       or (if_yes.stays_noise_with(if_no) and @votes.has(true))
       or (if_no.stays_noise_with(if_yes) and @votes.has(false))
   )
-  chosen
+  chosen.finish()
 }
 
 // Returns this number with the warnings of a comparison that it depends on, such as the one that
@@ -175,7 +176,7 @@ fn compare(a: Number, b: Number, label: Str, holds: pure fn(F64, F64) -> Bool) -
 fn extreme(a: Number, b: Number, keeps_first: pure fn(F64, F64) -> Bool) -> Number {
   chosen = select(vote(a, b, keeps_first), a, b)
   has_tie = vote(a, b, (x, y) => x == y).has(true)
-  var found = Number {
+  var found = Draft {
     copies: chosen.copies,
     is_exact: if has_tie { a.is_exact and b.is_exact } else { chosen.is_exact },
     history: a.history.union(b.history),
@@ -187,7 +188,7 @@ fn extreme(a: Number, b: Number, keeps_first: pure fn(F64, F64) -> Bool) -> Numb
       or (a.stays_noise_with(b) and vote(a, b, keeps_first).has(true))
       or (b.stays_noise_with(a) and vote(b, a, keeps_first).has(true))
   )
-  found
+  found.finish()
 }
 
 fn vote(a: Number, b: Number, holds: pure fn(F64, F64) -> Bool) -> [Bool; copy_count] {
@@ -200,17 +201,17 @@ fn answer_of(votes: [Bool; copy_count]) -> Answer {
   if votes.all(vote => vote) { :yes } else if votes.has(true) { :unstable } else { :no }
 }
 
-fn select(votes: [Bool; copy_count], if_yes: Number, if_no: Number) -> Number {
+fn select(votes: [Bool; copy_count], if_yes: Number, if_no: Number) -> Draft {
   match answer_of(votes) {
-    :yes => if_yes
-    :no => if_no
+    :yes => Draft { copies: if_yes.copies, is_exact: if_yes.is_exact, history: if_yes.history }
+    :no => Draft { copies: if_no.copies, is_exact: if_no.is_exact, history: if_no.history }
     :unstable => {
       var mixed = if_no.copies
       for index in 0..copy_count {
         if votes[index] { mixed[index] = if_yes.copies[index] }
       }
 
-      Number { copies: mixed, is_exact: false, history: if_yes.history.union(if_no.history) }
+      Draft { copies: mixed, is_exact: false, history: if_yes.history.union(if_no.history) }
     }
   }
 }

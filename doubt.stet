@@ -5,14 +5,14 @@
 
 pub module
 
-part comparing, functions, known_noise
+part comparing, draft, functions, known_noise
 
 must only panic explicitly
 
 import random
 import ./src/arithmetic
 import ./src/bracket { Bracket }
-import ./src/copies { Index, Rounded, copy_count }
+import ./src/copies { Copies, Index, Rounded, copy_count }
 import ./src/decimal_text
 import ./src/digits { Extent }
 import ./src/elementary
@@ -81,7 +81,7 @@ pub fn parse(text: Str, label: Str = "") -> Number fails BadDecimal uses RandomB
   var history = Warnings.empty()
   if rounded.underflowed { history.add(:underflow, label) }
   if not rounded.is_finite { history.add(:overflow, label) }
-  Number { copies: rounded.copies, is_exact: rounded.is_exact, history }
+  Draft { copies: rounded.copies, is_exact: rounded.is_exact, history }.finish()
 }
 
 // Returns the best estimate as a plain float, which is halfway between the extreme copies.
@@ -113,7 +113,7 @@ pub fn Number.is_noise(self) -> Bool {
   if @is_known_noise { return true }
   if digits.clearly_agree(@copies) { return false }
 
-  @digits() == 0 and not @is_one_infinity_or_nan()
+  @digits() == 0 and not are_one_infinity_or_nan(@copies)
 }
 
 // Lists the trouble in this number's history. A repeat with the same label is listed once.
@@ -152,8 +152,10 @@ pub fn Number.plus(self, other: Number, label: Str = "") -> Number uses RandomBi
     result.is_exact == (@is_exact and other.is_exact)
   }
 
-  var sum = derive(self, other, arithmetic.sum(@copies, other.copies, RandomBits.next()), label)
-  sum.set_known_noise(@stays_noise_with(other) or other.stays_noise_with(self))
+  var draft = derive(self, other, arithmetic.sum(@copies, other.copies, RandomBits.next()), label)
+  draft.set_known_noise(@stays_noise_with(other) or other.stays_noise_with(self))
+
+  var sum = draft.finish()
   if is_severe_cancellation(self, other, sum) { sum.history.add(:cancellation, label) }
   sum
 }
@@ -211,7 +213,7 @@ pub fn Number.times(self, other: Number, label: Str = "") -> Number uses RandomB
 
   hides_signs = product.hides_signs_of(self, other)
   product.set_known_noise(@is_known_noise or other.is_known_noise or hides_signs)
-  product
+  product.finish()
 }
 
 pub fn Number.over(self, divisor: Number, label: Str = "") -> Number uses RandomBits {
@@ -240,7 +242,7 @@ pub fn Number.over(self, divisor: Number, label: Str = "") -> Number uses Random
   }
 
   quotient.set_known_noise(@is_known_noise)
-  quotient
+  quotient.finish()
 }
 
 pub fn Number.negated(self) -> Number {
@@ -261,9 +263,14 @@ pub fn Number.abs(self) -> Number {
   claim result.gains_no_digits(self, self)
   tested claim if @is_noise() { result.is_noise() or result.copies == [F64.infinity(); 8] }
 
-  var size = Number { ..self, copies: copies.map(@copies, x => x.abs()), is_known_noise: false }
+  var size = Draft {
+    copies: copies.map(@copies, x => x.abs()),
+    is_exact: @is_exact,
+    history: @history,
+  }
+
   size.set_known_noise(@is_known_noise or size.hides_signs_of(self, self))
-  size
+  size.finish()
 }
 
 fn Number.is_exact_zero(self) -> Bool { @is_exact and @copies[0] == 0.0 }
@@ -286,13 +293,17 @@ spec fn Number.gains_no_digits(self, a: Number, b: Number) -> Bool {
   if rules.straddle_zero(a.copies) and rules.straddle_zero(b.copies) { @digits() == 0 }
 }
 
-// A result has all its operands' warnings, and any other has the operation's own label.
 spec fn Number.descends_from(self, a: Number, b: Number, label: Str) -> Bool {
+  inherits_warnings(@history, a, b, label)
+}
+
+// A result has all its operands' warnings, and any other has the operation's own label.
+spec fn inherits_warnings(history: Warnings, a: Number, b: Number, label: Str) -> Bool {
   every warning: Warning {
     if a.history.has(warning) or b.history.has(warning) {
-      @history.has(warning)
+      history.has(warning)
     } else {
-      not @history.has(warning) or warning.label == label
+      not history.has(warning) or warning.label == label
     }
   }
 }
@@ -305,15 +316,17 @@ spec fn Number.has_just(self, first: Warnings, second: Warnings) -> Bool {
 
 // Makes the result of an operation on a and b, with their warnings and those that any operation can
 // cause.
-fn derive(a: Number, b: Number, rounded: Rounded, label: Str) -> Number {
+fn derive(a: Number, b: Number, rounded: Rounded, label: Str) -> Draft {
   proved require if a.is_exact and b.is_exact and rounded.is_exact {
     rules.are_one_finite_value(rounded.copies)
   }
 
-  claim result.descends_from(a, b, label)
+  claim inherits_warnings(result.history, a, b, label)
   claim identical(result.copies, rounded.copies) and not result.is_known_noise
   claim result.is_exact == (a.is_exact and b.is_exact and rounded.is_exact)
-  claim if result.warns_of_noise(label) { a.warns_of_noise(label) or b.warns_of_noise(label) }
+  claim if warns_of_noise(result.history, label) {
+    warns_of_noise(a.history, label) or warns_of_noise(b.history, label)
+  }
 
   var history = a.history.union(b.history)
   if rounded.underflowed { history.add(:underflow, label) }
@@ -325,7 +338,7 @@ fn derive(a: Number, b: Number, rounded: Rounded, label: Str) -> Number {
     }
   }
 
-  Number {
+  Draft {
     copies: rounded.copies,
     is_exact: a.is_exact and b.is_exact and rounded.is_exact,
     history,

@@ -19,7 +19,7 @@ pub fn Number.sqrt(self, label: Str = "") -> Number uses RandomBits {
   var root = derive(self, self, arithmetic.square_root(@copies, RandomBits.next()), label)
   if @is_noise() { root.history.add(:function_of_noise, label) }
   root.set_known_noise(@is_known_noise)
-  root
+  root.finish()
 }
 
 pub fn Number.pow(self, exponent: Number, label: Str = "") -> Number uses RandomBits {
@@ -87,7 +87,7 @@ pub fn Number.pow(self, exponent: Number, label: Str = "") -> Number uses Random
 
   hides_noise = is_positive and (@is_known_noise or power.hides_signs_of(self, self))
   power.set_known_noise(is_sign_lost or hides_noise)
-  power
+  power.finish()
 }
 
 pub fn Number.ln(self, label: Str = "") -> Number uses RandomBits {
@@ -100,7 +100,7 @@ pub fn Number.ln(self, label: Str = "") -> Number uses RandomBits {
 
   var logarithm = @apply(elementary.ln, label)
   if @is_noise() { logarithm.history.add(:function_of_noise, label) }
-  logarithm
+  logarithm.finish()
 }
 
 // Unlike those above, the rest are smooth around zero, so noise there does them no harm.
@@ -110,33 +110,37 @@ pub fn Number.exp(self, label: Str = "") -> Number uses RandomBits {
   claim result.descends_from(self, self, label)
   claim result.follows(self, x => x.exp().clamp(0.0, F64.infinity()), 0.0, 1.0)
 
-  @apply(elementary.exp, label)
+  @apply(elementary.exp, label).finish()
 }
 
 pub fn Number.sin(self, label: Str = "") -> Number uses RandomBits {
   claim RandomBits.next.calls.size == 1
   claim result.descends_from(self, self, label)
   claim result.follows(self, x => x.sin_full_range().clamp(-1.0, 1.0), 0.0, 0.0)
-  claim if result.warns_of_noise(label) and not @warns_of_noise(label) { result.digits() == 0 }
+  claim if warns_of_noise(result.history, label) and not warns_of_noise(@history, label) {
+    result.digits() == 0
+  }
 
   var sine = @apply(elementary.sin, label)
   is_angle_lost = @may_skip_periods()
   if is_angle_lost { sine.history.add(:function_of_noise, label) }
   sine.set_known_noise(is_angle_lost)
-  sine
+  sine.finish()
 }
 
 pub fn Number.cos(self, label: Str = "") -> Number uses RandomBits {
   claim RandomBits.next.calls.size == 1
   claim result.descends_from(self, self, label)
   claim result.follows(self, x => x.cos_full_range().clamp(-1.0, 1.0), 0.0, 1.0)
-  claim if result.warns_of_noise(label) and not @warns_of_noise(label) { result.digits() == 0 }
+  claim if warns_of_noise(result.history, label) and not warns_of_noise(@history, label) {
+    result.digits() == 0
+  }
 
   var cosine = @apply(elementary.cos, label)
   is_angle_lost = @may_skip_periods()
   if is_angle_lost { cosine.history.add(:function_of_noise, label) }
   cosine.set_known_noise(is_angle_lost)
-  cosine
+  cosine.finish()
 }
 
 pub fn Number.atan(self, label: Str = "") -> Number uses RandomBits {
@@ -144,7 +148,7 @@ pub fn Number.atan(self, label: Str = "") -> Number uses RandomBits {
   claim result.descends_from(self, self, label)
   claim result.follows(self, x => x.atan(), 0.0, 0.0)
 
-  @apply(elementary.atan, label)
+  @apply(elementary.atan, label).finish()
 }
 
 // To a function that repeats, a number is noise once its units are in doubt, however many digits it
@@ -154,8 +158,8 @@ fn Number.may_skip_periods(self) -> Bool {
   extent.high - extent.low >= 1.0
 }
 
-spec fn Number.warns_of_noise(self, label: Str) -> Bool {
-  @history.has(Warning { trouble: :function_of_noise, label })
+spec fn warns_of_noise(history: Warnings, label: Str) -> Bool {
+  history.has(Warning { trouble: :function_of_noise, label })
 }
 
 // The function's only exact result is `value`, at the argument `point`. Any other copy is the
@@ -186,11 +190,11 @@ spec fn Number.doubts(self, answer: F64) -> Bool {
   if answer.is_finite() { @copies.has(answer) and @copies.any(x => x != answer) }
 }
 
-fn Number.apply(self, function: pure fn(F64) -> Bracket, label: Str) -> Number {
+fn Number.apply(self, function: pure fn(F64) -> Bracket, label: Str) -> Draft {
   spec first = function(@copies[0])
 
-  claim result.descends_from(self, self, label)
-  claim if result.warns_of_noise(label) { @warns_of_noise(label) }
+  claim inherits_warnings(result.history, self, self, label)
+  claim if warns_of_noise(result.history, label) { warns_of_noise(@history, label) }
   claim every i in 0..8 {
     ends = function(@copies[i])
     ends.offers(result.copies[i])

@@ -4,28 +4,28 @@
 part of doubt
 
 // An exact result is never known noise, and nor is an infinity or a NaN that every copy has.
-inline fn Number.set_known_noise(edit self, has_cause: Bool) {
-  @is_known_noise = has_cause and not @is_exact and not @is_one_infinity_or_nan()
+inline fn Draft.set_known_noise(edit self, has_cause: Bool) {
+  @is_known_noise = has_cause and not @is_exact and not are_one_infinity_or_nan(@copies)
 }
 
-inline fn Number.is_one_infinity_or_nan(self) -> Bool {
-  claim result == rules.are_one_infinity_or_nan(@copies)
+inline fn are_one_infinity_or_nan(values: Copies) -> Bool {
+  claim result == rules.are_one_infinity_or_nan(values)
 
-  first = @copies[0]
-  not first.is_finite() and @copies.all(x => x.bits() == first.bits())
+  first = values[0]
+  not first.is_finite() and values.all(x => x.bits() == first.bits())
 }
 
 // Whether this result no longer shows that the sign of each operand was in doubt.
-inline fn Number.hides_signs_of(self, a: Number, b: Number) -> Bool {
-  a.has_both_signs() and b.has_both_signs() and not @has_both_signs()
+inline fn Draft.hides_signs_of(self, a: Number, b: Number) -> Bool {
+  have_both_signs(a.copies) and have_both_signs(b.copies) and not have_both_signs(@copies)
 }
 
 // This has no branches, since every product and choice asks it.
-inline fn Number.has_both_signs(self) -> Bool {
-  claim result == rules.straddle_zero(@copies)
+inline fn have_both_signs(values: Copies) -> Bool {
+  claim result == rules.straddle_zero(values)
 
   var signs: u64 = 0
-  for x in @copies {
+  for x in values {
     signs |= (if x < 0.0 { 1 } else { 0 }) | (if x > 0.0 { 2 } else { 0 })
   }
 
