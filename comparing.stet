@@ -9,6 +9,8 @@ pub type Verdict {
   // What each copy found.
   pub readonly votes: [Bool; 8],
   history: Warnings,
+  // The comparison's label if it's unstable, since no other choice can lose digits.
+  place: Text = "",
 }
 
 pub fn Number.less_than(self, other: Number, label: Str = "") -> Verdict {
@@ -104,7 +106,9 @@ pub fn Verdict.choose(self, if_yes: Number, if_no: Number) -> Number {
       or (if_yes.stays_noise_with(if_no) and @votes.has(true))
       or (if_no.stays_noise_with(if_yes) and @votes.has(false))
   )
-  chosen.finish()
+
+  source = source_of_choice(if_yes, if_no, @votes.has(true), @votes.has(false))
+  chosen.finish(source.places, @place)
 }
 
 // Returns this number with the warnings of a comparison that it depends on, such as the one that
@@ -169,8 +173,10 @@ spec fn Verdict.records(self, a: Number, b: Number, label: Str) -> Bool {
 fn compare(a: Number, b: Number, label: Str, holds: pure fn(F64, F64) -> Bool) -> Verdict {
   votes = vote(a, b, holds)
   var history = a.history.union(b.history)
-  if answer_of(votes) is :unstable { history.add(:unstable_comparison, label) }
-  Verdict { votes, history }
+  if answer_of(votes) is not :unstable { return Verdict { votes, history } }
+
+  history.add(:unstable_comparison, label)
+  Verdict { votes, history, place: label }
 }
 
 fn extreme(a: Number, b: Number, keeps_first: pure fn(F64, F64) -> Bool) -> Number {
@@ -183,12 +189,14 @@ fn extreme(a: Number, b: Number, keeps_first: pure fn(F64, F64) -> Bool) -> Numb
   }
 
   // A copy that ties has chosen both numbers, so that their order doesn't matter.
+  is_a_chosen = vote(a, b, keeps_first).has(true)
+  is_b_chosen = vote(b, a, keeps_first).has(true)
   found.set_known_noise(
     found.hides_signs_of(a, b)
-      or (a.stays_noise_with(b) and vote(a, b, keeps_first).has(true))
-      or (b.stays_noise_with(a) and vote(b, a, keeps_first).has(true))
+      or (a.stays_noise_with(b) and is_a_chosen)
+      or (b.stays_noise_with(a) and is_b_chosen)
   )
-  found.finish()
+  found.finish(source_of_choice(a, b, is_a_chosen, is_b_chosen).places, "")
 }
 
 fn vote(a: Number, b: Number, holds: pure fn(F64, F64) -> Bool) -> [Bool; copy_count] {

@@ -1,11 +1,12 @@
 // Numbers that doubt their digits. A Number is eight copies of a float, which each operation rounds
 // up or down at random. The digits on which they agree estimate how many of its digits are right.
 //
-// An operation that can cause trouble takes a label, such as "discriminant", for its warnings.
+// An operation that can cause trouble takes a label, such as "discriminant", for its warnings and
+// for the digits that it loses.
 
 pub module
 
-part comparing, draft, functions, known_noise
+part comparing, draft, functions, known_noise, losses
 
 must only panic explicitly
 
@@ -16,9 +17,11 @@ import ./src/copies { Copies, Index, Rounded, copy_count }
 import ./src/decimal_text
 import ./src/digits { Extent }
 import ./src/elementary
+import ./src/places { Places }
 import ./src/rules
 import ./src/warnings { Warnings }
 
+pub type Loss = places.Loss
 pub type Trouble = warnings.Trouble
 pub type Warning = warnings.Warning
 
@@ -44,6 +47,7 @@ pub type Number {
   // Whether the number is noise however well its copies agree.
   is_known_noise: Bool = false,
   history: Warnings,
+  places: Places,
 }
   // An exact number is one finite value, however it was made.
   claim if @is_exact { rules.are_one_finite_value(@copies) }
@@ -55,7 +59,12 @@ pub fn exact(value: F64) -> Number {
   claim result.is_exact == value.is_finite()
   claim every warning: Warning { not result.history.has(warning) }
 
-  Number { copies: [value; copy_count], is_exact: value.is_finite(), history: Warnings.empty() }
+  Number {
+    copies: [value; copy_count],
+    is_exact: value.is_finite(),
+    history: Warnings.empty(),
+    places: Places.empty(),
+  }
 }
 
 pub data BadDecimal { text: Text }
@@ -81,7 +90,10 @@ pub fn parse(text: Str, label: Str = "") -> Number fails BadDecimal uses RandomB
   var history = Warnings.empty()
   if rounded.underflowed { history.add(:underflow, label) }
   if not rounded.is_finite { history.add(:overflow, label) }
-  Draft { copies: rounded.copies, is_exact: rounded.is_exact, history }.finish()
+  Draft { copies: rounded.copies, is_exact: rounded.is_exact, history }.finish(
+    Places.empty(),
+    label,
+  )
 }
 
 // Returns the best estimate as a plain float, which is halfway between the extreme copies.
@@ -155,7 +167,7 @@ pub fn Number.plus(self, other: Number, label: Str = "") -> Number uses RandomBi
   var draft = derive(self, other, arithmetic.sum(@copies, other.copies, RandomBits.next()), label)
   draft.set_known_noise(@stays_noise_with(other) or other.stays_noise_with(self))
 
-  var sum = draft.finish()
+  var sum = draft.finish(wider(self, other).places, label)
   if is_severe_cancellation(self, other, sum) { sum.history.add(:cancellation, label) }
   sum
 }
@@ -213,7 +225,7 @@ pub fn Number.times(self, other: Number, label: Str = "") -> Number uses RandomB
 
   hides_signs = product.hides_signs_of(self, other)
   product.set_known_noise(@is_known_noise or other.is_known_noise or hides_signs)
-  product.finish()
+  product.finish(poorer(self, other).places, label)
 }
 
 pub fn Number.over(self, divisor: Number, label: Str = "") -> Number uses RandomBits {
@@ -242,7 +254,7 @@ pub fn Number.over(self, divisor: Number, label: Str = "") -> Number uses Random
   }
 
   quotient.set_known_noise(@is_known_noise)
-  quotient.finish()
+  quotient.finish(poorer(self, divisor).places, label)
 }
 
 pub fn Number.negated(self) -> Number {
@@ -270,7 +282,7 @@ pub fn Number.abs(self) -> Number {
   }
 
   size.set_known_noise(@is_known_noise or size.hides_signs_of(self, self))
-  size.finish()
+  size.finish(@places, "")
 }
 
 fn Number.is_exact_zero(self) -> Bool { @is_exact and @copies[0] == 0.0 }

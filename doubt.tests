@@ -3,8 +3,8 @@ import random
 import ./tests/fractions { edge_floats, random_float, read_printed }
 
 // Makes a rounded number with no warnings. The tests in tests/ use it for their operands.
-pub fn with_copies(values: [F64; 8]) -> Number {
-  Number { copies: values, is_exact: false, history: Warnings.empty() }
+pub fn with_copies(values: [F64; 8], label: Str = "") -> Number {
+  Draft { copies: values, is_exact: false, history: Warnings.empty() }.finish(Places.empty(), label)
 }
 
 // A caller can't tell known noise from other noise until a later result has hidden it.

@@ -19,7 +19,7 @@ pub fn Number.sqrt(self, label: Str = "") -> Number uses RandomBits {
   var root = derive(self, self, arithmetic.square_root(@copies, RandomBits.next()), label)
   if @is_noise() { root.history.add(:function_of_noise, label) }
   root.set_known_noise(@is_known_noise)
-  root.finish()
+  root.finish(@places, label)
 }
 
 pub fn Number.pow(self, exponent: Number, label: Str = "") -> Number uses RandomBits {
@@ -87,7 +87,7 @@ pub fn Number.pow(self, exponent: Number, label: Str = "") -> Number uses Random
 
   hides_noise = is_positive and (@is_known_noise or power.hides_signs_of(self, self))
   power.set_known_noise(is_sign_lost or hides_noise)
-  power.finish()
+  power.finish(poorer(self, exponent).places, label)
 }
 
 pub fn Number.ln(self, label: Str = "") -> Number uses RandomBits {
@@ -100,7 +100,7 @@ pub fn Number.ln(self, label: Str = "") -> Number uses RandomBits {
 
   var logarithm = @apply(elementary.ln, label)
   if @is_noise() { logarithm.history.add(:function_of_noise, label) }
-  logarithm.finish()
+  logarithm.finish(@places, label)
 }
 
 // Unlike those above, the rest are smooth around zero, so noise there does them no harm.
@@ -110,7 +110,7 @@ pub fn Number.exp(self, label: Str = "") -> Number uses RandomBits {
   claim result.descends_from(self, self, label)
   claim result.follows(self, x => x.exp().clamp(0.0, F64.infinity()), 0.0, 1.0)
 
-  @apply(elementary.exp, label).finish()
+  @apply(elementary.exp, label).finish(@places, label)
 }
 
 pub fn Number.sin(self, label: Str = "") -> Number uses RandomBits {
@@ -125,7 +125,7 @@ pub fn Number.sin(self, label: Str = "") -> Number uses RandomBits {
   is_angle_lost = @may_skip_periods()
   if is_angle_lost { sine.history.add(:function_of_noise, label) }
   sine.set_known_noise(is_angle_lost)
-  sine.finish()
+  sine.finish(@places, label)
 }
 
 pub fn Number.cos(self, label: Str = "") -> Number uses RandomBits {
@@ -140,7 +140,7 @@ pub fn Number.cos(self, label: Str = "") -> Number uses RandomBits {
   is_angle_lost = @may_skip_periods()
   if is_angle_lost { cosine.history.add(:function_of_noise, label) }
   cosine.set_known_noise(is_angle_lost)
-  cosine.finish()
+  cosine.finish(@places, label)
 }
 
 pub fn Number.atan(self, label: Str = "") -> Number uses RandomBits {
@@ -148,7 +148,7 @@ pub fn Number.atan(self, label: Str = "") -> Number uses RandomBits {
   claim result.descends_from(self, self, label)
   claim result.follows(self, x => x.atan(), 0.0, 0.0)
 
-  @apply(elementary.atan, label).finish()
+  @apply(elementary.atan, label).finish(@places, label)
 }
 
 // To a function that repeats, a number is noise once its units are in doubt, however many digits it

@@ -34,6 +34,16 @@ pub fn Extent.middle(self) -> F64 {
   if @low == @high { @low } else { @low / 2.0 + @high / 2.0 }
 }
 
+pub fn Extent.is_finite(self) -> Bool { @low.is_finite() and @high.is_finite() }
+
+// Compares finite extents. Two spans that are both too large for a float are compared by halves.
+pub fn Extent.is_wider_than(self, other: Extent) -> Bool {
+  other_span = other.high - other.low
+  if other_span.is_finite() { return @high - @low > other_span }
+
+  @high / 2.0 - @low / 2.0 > other.high / 2.0 - other.low / 2.0
+}
+
 // Returns the largest n for which the copies span no more than one part in 10^n of their size.
 pub fn Extent.agreed_digits(self) -> Digits {
   claim result <= max_rounded_digits

@@ -1,0 +1,82 @@
+// Examples of where digits are lost. Each holds on every seed.
+import doubt { Loss, Number, RandomBits, Seeded, exact, parse, with_copies }
+
+fn gap(label: Str = "gap") -> Number { parse("1.00001").minus(exact(1), label) }
+fn rest(gap_label: Str = "gap") -> Number { gap(gap_label).minus(parse("0.00000999"), "rest") }
+fn change() -> Number { parse("100.37").minus(exact(100), "change") }
+
+fn residual() -> Number {
+  exact(0.1).plus(exact(0.2)).minus(exact(0.1)).minus(exact(0.2), "residual")
+}
+
+fn lost(count: Int, place: Str) -> Loss { Loss { place, count } }
+
+test "each subtraction is charged what it lost" (seed: u64) with RandomBits = Seeded(seed) {
+  expect change().losses() == [lost(2, "change")]
+  expect rest().losses() == [lost(5, "gap"), lost(3, "rest")]
+}
+
+test "the largest loss comes first, and then the earliest" (seed: u64)
+    with RandomBits = Seeded(seed) {
+  g = gap()
+  expect g.minus(parse("0.00000999999"), "again").losses() == [lost(6, "again"), lost(5, "gap")]
+  expect g.minus(parse("0.0000099999"), "again").losses() == [lost(5, "gap"), lost(5, "again")]
+}
+
+test "digits that come back forget their places" (seed: u64) with RandomBits = Seeded(seed) {
+  r = rest()
+  expect r.plus(exact(1e-7)).losses() == [lost(5, "gap"), lost(2, "rest")]
+  expect r.plus(exact(0.00001)).losses() == [lost(5, "gap")]
+  expect r.plus(exact(1)).losses().is_empty()
+  expect r.plus(exact(1)).minus(exact(1), "anew").losses() == [lost(8, "anew")]
+}
+
+test "a converged iteration has no losses" (seed: u64) with RandomBits = Seeded(seed) {
+  var x = exact(1)
+  for _ in 0..8 {
+    x = x.minus(x.times(x).times(x).minus(exact(2)).over(exact(3).times(x).times(x)))
+  }
+
+  expect x.losses().is_empty()
+}
+
+test "a result inherits places from one operand" (seed: u64) with RandomBits = Seeded(seed) {
+  (g, p) = (gap(), change())
+  for found in [g.plus(p), residual().plus(p), g.max(p)] {
+    expect found.losses() == [lost(2, "change")]
+  }
+
+  for found in [p.times(g), p.min(g)] { expect found.losses() == [lost(5, "gap")] }
+}
+
+test "spans that overflow a float are still told apart" with RandomBits = Seeded(1) {
+  narrow = with_copies([-1e308, 1e308, 0.0, 0.0, 0.0, 0.0, 0.0, 0.0], "narrow")
+  wide = with_copies([0.0, 0.0, -1.5e308, 1.5e308, 0.0, 0.0, 0.0, 0.0], "wide")
+  expect narrow.plus(wide).losses() == [lost(15, "wide")]
+  expect wide.plus(narrow).losses() == [lost(15, "wide")]
+}
+
+test "noise has lost 15 digits, and a zero or an infinity none" (seed: u64)
+    with RandomBits = Seeded(seed) {
+  d = residual()
+  for found in [d, d.abs().times(exact(100)), exact(0).max(d.abs())] {
+    expect found.losses() == [lost(15, "residual")]
+  }
+
+  expect d.times(exact(0)).losses().is_empty()
+  expect gap().over(exact(0)).losses().is_empty()
+}
+
+test "functions and decimals lose digits too" (seed: u64) with RandomBits = Seeded(seed) {
+  expect parse("1000000.1").sin("phase").losses() == [lost(6, "phase")]
+  expect parse("1e80").sin("phase").losses() == [lost(15, "phase")]
+  expect parse("1.000001").pow(exact(1000000), "growth").losses() == [lost(6, "growth")]
+  expect parse("1e-320", "input").losses() == [lost(12, "input")]
+}
+
+test "a choice's losses go to its comparison" (seed: u64) with RandomBits = Seeded(seed) {
+  verdict = residual().less_than(exact(0), "tier")
+  price = verdict.choose(exact(100), exact(100.5))
+  expect "{price}" == "1.0e2" and price.losses() == [lost(13, "tier")]
+  expect change().after(verdict).losses() == [lost(2, "change")]
+}
