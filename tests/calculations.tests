@@ -77,3 +77,12 @@ pub fn spans_a_unit(number: Number) -> Bool {
   values = number.copies
   values.all(x => not x.is_nan()) and values.any(x => values.any(y => x - y >= 1.0))
 }
+
+// Whether some copy of a minimum or a maximum chose this operand.
+pub fn took_from(found: Number, operand: Number) -> Bool {
+  for k, x in operand.copies {
+    if x == found.copies[k] or x.is_nan() { return true }
+  }
+
+  false
+}

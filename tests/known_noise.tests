@@ -2,7 +2,7 @@
 // too soon, nor kept where digits could come back.
 import doubt { Number, RandomBits, Seeded, exact, is_known_noise, with_copies }
 import random
-import ./calculations { Step, random_step, spans_a_unit }
+import ./calculations { Step, random_step, spans_a_unit, took_from }
 
 with RandomBits = Seeded(1)
 
@@ -36,14 +36,6 @@ fn should_be_known_noise(step: Step, slots: [Number; 6], found: Number) -> Bool 
     }
     :exp | :ln | :atan | :spoil => false
   }
-}
-
-fn took_from(found: Number, source: Number) -> Bool {
-  for k, x in source.copies {
-    if x == found.copies[k] or x.is_nan() { return true }
-  }
-
-  false
 }
 
 // There are few sizes, so that copies often tie or differ only in sign.
