@@ -6,6 +6,12 @@ part of doubt
 // Lists the places where this number lost digits, with how many each took, the largest count first.
 pub fn Number.losses(self) -> List<Loss> { @places.losses() }
 
+// Returns the number's report with its losses, as in "0.3700000000000; digits lost: 2 in change".
+pub fn Number.explanation(self) -> Text {
+  notes = @losses().map(loss => "{loss}")
+  if notes.is_empty() { @report() } else { "{@report()}; digits lost: {notes.join(", ")}" }
+}
+
 fn count_lost(values: Copies, is_exact: Bool, is_known_noise: Bool) -> places.Count {
   if is_exact or are_one_infinity_or_nan(values) { return 0 }
   if is_known_noise { return digits.max_rounded_digits }

@@ -10,6 +10,12 @@ pub type Count = Int where 0 <= it <= max_rounded_digits
 // `place` is a label or a stage's name, and is empty if the digits have neither.
 pub data Loss { place: Text, count: Int }
 
+pub Loss is Shown {
+  fn text(self) -> Text {
+    if @place.is_empty() { "{@count} unlabeled" } else { "{@count} in {@place}" }
+  }
+}
+
 // The place of each of the first `count` lost digits. Numbers share their runs, so only a loss in a
 // new place allocates. When digits come back, their runs are ignored until the next loss drops
 // them.

@@ -80,3 +80,25 @@ test "a choice's losses go to its comparison" (seed: u64) with RandomBits = Seed
   expect "{price}" == "1.0e2" and price.losses() == [lost(13, "tier")]
   expect change().after(verdict).losses() == [lost(2, "change")]
 }
+
+test "an explanation is the report, and then any losses" (seed: u64)
+    with RandomBits = Seeded(seed) {
+  expect change().explanation() == "0.3700000000000; digits lost: 2 in change"
+  expect parse("1000000.1").sin("phase").explanation() == "-0.254725827; digits lost: 6 in phase"
+
+  r = rest()
+  expect r.report() == "1.000000e-8 (severe cancellation in gap)"
+  expect r.explanation()
+    == "1.000000e-8 (severe cancellation in gap); digits lost: 5 in gap, 3 in rest"
+  expect r.plus(exact(1)).explanation() == "1.00000001000000 (severe cancellation in gap)"
+  expect rest(gap_label: "").explanation()
+    == "1.000000e-8 (severe cancellation); digits lost: 5 unlabeled, 3 in rest"
+}
+
+test "noise is explained, known or not" (seed: u64) with RandomBits = Seeded(seed) {
+  d = residual()
+  for found in [d, d.abs().times(exact(100)), exact(0).max(d.abs())] {
+    expect found.explanation()
+      == "noise (severe cancellation in residual); digits lost: 15 in residual"
+  }
+}
