@@ -12,6 +12,12 @@ pub fn Number.explanation(self) -> Text {
   if notes.is_empty() { @report() } else { "{@report()}; digits lost: {notes.join(", ")}" }
 }
 
+// Names a stage of a calculation after the fact. Returns this number with the name as the place of
+// each lost digit that had none. Its warnings keep their labels.
+pub fn Number.in_stage(self, name: Str) -> Number {
+  Number { ..self, places: @places.in_stage(name) }
+}
+
 fn count_lost(values: Copies, is_exact: Bool, is_known_noise: Bool) -> places.Count {
   if is_exact or are_one_infinity_or_nan(values) { return 0 }
   if is_known_noise { return digits.max_rounded_digits }

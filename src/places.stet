@@ -32,6 +32,17 @@ pub fn Places.passed_on(self, count: Count, label: Str) -> Places {
   Places { count, latest: if count <= @count { @latest } else { with_run(@latest, @count, label) } }
 }
 
+// Returns these places with a name for the empty one.
+pub fn Places.in_stage(self, name: Str) -> Places {
+  var staged = Places.empty()
+  for digit in 0..@count {
+    place = place_in(@latest, digit)
+    staged = staged.passed_on(digit + 1, if place.is_empty() { name } else { place })
+  }
+
+  staged
+}
+
 // Lists each place once, the largest count first. A tie goes to the earliest lost digit.
 pub fn Places.losses(self) -> List<Loss> {
   var losses = List<Loss>()
@@ -48,7 +59,7 @@ pub fn Places.losses(self) -> List<Loss> {
   losses
 }
 
-fn place_in(runs: Frozen<Run>?, digit: Count) -> Text {
+fn place_in(runs: Frozen<Run>?, digit: Count) -> Str {
   run = runs else return ""
   if run.start <= digit { run.place } else { place_in(run.earlier, digit) }
 }

@@ -14,7 +14,7 @@ test "places are kept like a stack of labels, and never pile up" (steps: List<(C
     places = places.passed_on(count, label.text())
     stack.truncate(count)
     stack.grow_to(count, label.text())
-    expect List.filled_by(places.count, digit => place_in(places.latest, digit)) == stack
+    expect List.filled_by(places.count, digit => copy place_in(places.latest, digit)) == stack
     expect run_count(places.latest) <= 15
   }
 }

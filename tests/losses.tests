@@ -102,3 +102,31 @@ test "noise is explained, known or not" (seed: u64) with RandomBits = Seeded(see
       == "noise (severe cancellation in residual); digits lost: 15 in residual"
   }
 }
+
+test "a stage name goes to the digits that have no place" (seed: u64)
+    with RandomBits = Seeded(seed) {
+  r = rest(gap_label: "")
+  for found in [r.in_stage("setup"), r.in_stage("setup").in_stage("later")] {
+    expect found.explanation()
+      == "1.000000e-8 (severe cancellation); digits lost: 5 in setup, 3 in rest"
+  }
+
+  expect r.in_stage("rest").losses() == [lost(8, "rest")]
+  expect r.in_stage("").losses() == [lost(5, ""), lost(3, "rest")]
+}
+
+test "of two operands that tie, the first is the source" (seed: u64)
+    with RandomBits = Seeded(seed) {
+  g = gap(label: "")
+  expect g.in_stage("left").times(g.in_stage("right")).losses() == [lost(5, "left")]
+}
+
+test "a stage name changes nothing else, and draws no bits" with RandomBits = Seeded(1) {
+  for number in [rest(gap_label: ""), parse("1e80").sin(), exact(2), exact(1).over(exact(0))] {
+    draws = RandomBits.next.calls.size
+    staged = number.in_stage("setup")
+    expect RandomBits.next.calls.size == draws
+    expect staged.copies == number.copies and staged.digits() == number.digits()
+    expect staged.report() == number.report()
+  }
+}

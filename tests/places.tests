@@ -75,6 +75,8 @@ fn random_number(edit rng: random.Rng, label: Str) -> Number {
   with_copies(values, label)
 }
 
+fn random_label(edit rng: random.Rng, fresh: Str) -> Text { ["", "common", fresh][rng.below(3)] }
+
 test "each lost digit has the place that NOTES.md says" (seed: u64) {
   var rng = random.new(seed), slots = [exact(0); 6], stacks = List.filled(6, List<Text>())
   for index in 0..300 {
@@ -84,8 +86,15 @@ test "each lost digit has the place that NOTES.md says" (seed: u64) {
       stacks[slot] = List.filled_by(lost_count(slots[slot]), _ => "input {index}")
     }
 
+    if rng.chance(0.3) {
+      (slot, name) = (rng.below(6), random_label(edit rng, "stage {index}"))
+      slots[slot] = slots[slot].in_stage(name)
+      stacks[slot] = stacks[slot].map(place => if place.is_empty() { name } else { place })
+      expect slots[slot].losses() == tally(stacks[slot])
+    }
+
     step = random_step(edit rng)
-    label = ["", "common", "step {index}"][rng.below(3)]
+    label = random_label(edit rng, "step {index}")
     (found, _) = step.run(slots, label)
 
     // `spoil` starts from numbers that have lost nothing.
