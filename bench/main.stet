@@ -26,7 +26,10 @@ fn main() {
     measure("minus", third, x => x.minus(factor))
     measure("negated", third, x => x.negated())
     measure("abs", third, x => x.abs())
-    measure("max", third, x => x.max(factor))
+    measure("max", factor, x => x.max(third))
+    measure("max, of a tie", third, x => x.max(third))
+    measure("plus, exact", exact(0), x => x.plus(exact(1)))
+    measure("times, by -1", third, x => x.times(exact(-1)))
 
     // These lose a few digits on every pass, with no warning.
     near = exact(100).plus(third)

@@ -45,7 +45,7 @@ pub fn Extent.is_wider_than(self, other: Extent) -> Bool {
 }
 
 // Returns the largest n for which the copies span no more than one part in 10^n of their size.
-pub fn Extent.agreed_digits(self) -> Digits {
+pub inline fn Extent.agreed_digits(self) -> Digits {
   claim result <= max_rounded_digits
   claim if result > 0 and not (@low > @high) {
     (@low > 0.0 or @high < 0.0) and @low.is_finite() and @high.is_finite()
@@ -56,14 +56,40 @@ pub fn Extent.agreed_digits(self) -> Digits {
 
   // One more step between floats allows for the rounding of the middle, and keeps copies that
   // happen to be equal from claiming more digits than a float has.
-  var span = @high - @low + size.abs() * F64.epsilon() + smallest_float
+  span = @high - @low + size.abs() * F64.epsilon() + smallest_float
   prove if @low <= @high { not (span * 10.0 <= 0.0) }
+  count_tens_quickly(span, size) else count_tens(span, size)
+}
+
+// Returns how often `span` can be multiplied by ten without passing `size`, up to 15 times.
+fn count_tens(span: F64, size: F64) -> Digits {
+  var scaled = span
   for count in 0..max_rounded_digits {
-    span *= 10.0
-    if not (span <= size) { return count }
+    scaled *= 10.0
+    if not (scaled <= size) { return count }
   }
 
   max_rounded_digits
+}
+
+const powers_of_ten = [
+  1e1, 1e2, 1e3, 1e4, 1e5, 1e6, 1e7, 1e8, 1e9, 1e10, 1e11, 1e12, 1e13, 1e14, 1e15,
+]
+
+// Gives the same count with one multiplication, since every operation needs it. Returns none at the
+// ends of the floats' range, and for a call so close that the roundings of `count_tens` could sway
+// it.
+inline fn count_tens_quickly(span: F64, size: F64) -> Digits? {
+  if not (F64.smallest_normal() <= span <= size <= 1e300) { return none }
+
+  // 1233/4096 is just under the logarithm of 2, so the count is `least` or one more.
+  doublings = Int((size.bits() -% span.bits()) >> 52)
+  least = doublings * 1233 / 4096
+  if least >= max_rounded_digits { return max_rounded_digits }
+
+  scaled = span * powers_of_ten[least]
+  if (scaled - size).abs() <= size * 1e-14 { return none }
+  least + Int(scaled < size)
 }
 
 // A quick test that the copies share a digit. If it fails, they still may.
