@@ -81,6 +81,8 @@ pub fn Verdict.report(self) -> Text { @history.appended_to("{self}") }
 // Lets each copy follow its own vote, so that an unstable choice costs the digits on which the two
 // numbers differ. A number that no copy chose doesn't pass on its warnings.
 pub fn Verdict.choose(self, if_yes: Number, if_no: Number) -> Number {
+  claim (@votes.has(true) and result.has_source(if_yes, @place))
+    or (@votes.has(false) and result.has_source(if_no, @place))
   claim result.gains_no_digits(if_yes, if_no)
   claim every i in 0..8 {
     identical(result.copies[i], if @votes[i] { if_yes.copies[i] } else { if_no.copies[i] })
@@ -106,14 +108,13 @@ pub fn Verdict.choose(self, if_yes: Number, if_no: Number) -> Number {
       or (if_yes.stays_noise_with(if_no) and @votes.has(true))
       or (if_no.stays_noise_with(if_yes) and @votes.has(false))
   )
-
-  source = source_of_choice(if_yes, if_no, @votes.has(true), @votes.has(false))
-  chosen.finish(source.places, @place)
+  chosen.finish_choice(if_yes, if_no, @votes.has(true), @votes.has(false), @place)
 }
 
 // Returns this number with the warnings of a comparison that it depends on, such as the one that
 // chose a branch or ended a loop.
 pub fn Number.after(self, verdict: Verdict) -> Number {
+  claim identical(result.places, @places)
   claim result.has_just(@history, verdict.history)
   claim identical(result.copies, @copies) and result.is_exact == @is_exact
 
@@ -124,6 +125,7 @@ pub fn Number.after(self, verdict: Verdict) -> Number {
 // But an exact number only stays exact if it beats a rounded one in every copy. A copy that ties
 // may have been rounded there from the other side.
 pub fn Number.min(self, other: Number) -> Number {
+  claim result.has_source(self, "") or result.has_source(other, "")
   claim result.gains_no_digits(self, other)
   claim result.has_just(@history, other.history)
   claim every i in 0..8 {
@@ -141,6 +143,7 @@ pub fn Number.min(self, other: Number) -> Number {
 }
 
 pub fn Number.max(self, other: Number) -> Number {
+  claim result.has_source(self, "") or result.has_source(other, "")
   claim result.gains_no_digits(self, other)
   claim result.has_just(@history, other.history)
   claim every i in 0..8 {
@@ -161,10 +164,11 @@ spec fn Number.is_below(self, other: Number) -> Bool {
   every i in 0..8 { @copies[i] < other.copies[i] }
 }
 
-// A verdict has the warnings of both numbers, one more if its votes differ, and no others.
+// A verdict has the warnings of both numbers, one more if its votes differ, and no others. If they
+// differ, it keeps its label too.
 spec fn Verdict.records(self, a: Number, b: Number, label: Str) -> Bool {
   is_split = any i in 0..8 { @votes[i] != @votes[0] }
-  every warning: Warning {
+  @place == (if is_split { label } else { "" }) and every warning: Warning {
     is_own = is_split and warning.trouble is :unstable_comparison and warning.label == label
     @history.has(warning) == (a.history.has(warning) or b.history.has(warning) or is_own)
   }
@@ -196,7 +200,7 @@ fn extreme(a: Number, b: Number, keeps_first: pure fn(F64, F64) -> Bool) -> Numb
       or (a.stays_noise_with(b) and is_a_chosen)
       or (b.stays_noise_with(a) and is_b_chosen)
   )
-  found.finish(source_of_choice(a, b, is_a_chosen, is_b_chosen).places, "")
+  found.finish_choice(a, b, is_a_chosen, is_b_chosen, "")
 }
 
 fn vote(a: Number, b: Number, holds: pure fn(F64, F64) -> Bool) -> [Bool; copy_count] {

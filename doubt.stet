@@ -48,10 +48,15 @@ pub type Number {
   is_known_noise: Bool = false,
   history: Warnings,
   places: Places,
+  // The extreme copies, which every sum needs of its operands. A zero here may have either sign.
+  extent: Extent,
 }
   // An exact number is one finite value, however it was made.
   claim if @is_exact { rules.are_one_finite_value(@copies) }
   claim if @is_known_noise { not @is_exact and not rules.are_one_infinity_or_nan(@copies) }
+  // It has a place for each digit that it has lost, and for no other.
+  claim @extent.fits(@copies)
+  claim @places.count == count_lost(@copies, @extent, @is_exact, @is_known_noise)
 
 // Takes a float at its binary value, as if it had no error.
 pub fn exact(value: F64) -> Number {
@@ -64,6 +69,7 @@ pub fn exact(value: F64) -> Number {
     is_exact: value.is_finite(),
     history: Warnings.empty(),
     places: Places.empty(),
+    extent: Extent.at(value),
   }
 }
 
@@ -77,6 +83,10 @@ pub BadDecimal is Shown {
 // `exact(0.1)` is the float nearest to a tenth, `parse("0.1")` knows that it's only near.
 pub fn parse(text: Str, label: Str = "") -> Number fails BadDecimal uses RandomBits {
   claim RandomBits.next.calls.size == if succeeds { 1 } else { 0 }
+  claim if succeeds {
+    every digit in 0..result.places.count { result.places.of(digit) == label }
+  }
+
   claim fails == (text.to_float() is none)
   claim if succeeds and text.to_float() is some(plain) { result.stays_near(_ => plain, true) }
   claim if succeeds {
@@ -90,10 +100,8 @@ pub fn parse(text: Str, label: Str = "") -> Number fails BadDecimal uses RandomB
   var history = Warnings.empty()
   if rounded.underflowed { history.add(:underflow, label) }
   if not rounded.is_finite { history.add(:overflow, label) }
-  Draft { copies: rounded.copies, is_exact: rounded.is_exact, history }.finish(
-    Places.empty(),
-    label,
-  )
+  draft = Draft { copies: rounded.copies, is_exact: rounded.is_exact, history }
+  draft.finish(Places.empty(), label)
 }
 
 // Returns the best estimate as a plain float, which is halfway between the extreme copies.
@@ -113,7 +121,7 @@ pub fn Number.digits(self) -> Int {
   claim if rules.straddle_zero(@copies) or rules.are_one_infinity_or_nan(@copies) { result == 0 }
 
   if @is_known_noise { return 0 }
-  if @is_exact { digits.exact_digits } else { Extent.of(@copies).agreed_digits() }
+  if @is_exact { digits.exact_digits } else { @extent.agreed_digits() }
 }
 
 // Whether rounding has left no digit to trust. A zero that came from rounded numbers is noise, but
@@ -122,10 +130,7 @@ pub fn Number.is_noise(self) -> Bool {
   claim if @is_exact or rules.are_one_infinity_or_nan(@copies) { not result }
   claim if result { @digits() == 0 }
 
-  if @is_known_noise { return true }
-  if digits.clearly_agree(@copies) { return false }
-
-  @digits() == 0 and not are_one_infinity_or_nan(@copies)
+  @places.count == digits.max_rounded_digits
 }
 
 // Lists the trouble in this number's history. A repeat with the same label is listed once.
@@ -152,6 +157,7 @@ pub fn Number.report(self) -> Text { @history.appended_to("{self}") }
 pub fn Number.plus(self, other: Number, label: Str = "") -> Number uses RandomBits {
   claim RandomBits.next.calls.size == 1
   claim result.descends_from(self, other, label)
+  claim result.has_source(self, label) or result.has_source(other, label)
   claim result.stays_near(i => @copies[i] + other.copies[i], @is_exact and other.is_exact)
   claim if result.is_exact { @is_exact and other.is_exact }
   claim every i in 0..8 {
@@ -175,6 +181,7 @@ pub fn Number.plus(self, other: Number, label: Str = "") -> Number uses RandomBi
 pub fn Number.minus(self, other: Number, label: Str = "") -> Number uses RandomBits {
   claim RandomBits.next.calls.size == 1
   claim result.descends_from(self, other, label)
+  claim result.has_source(self, label) or result.has_source(other, label)
   claim result.stays_near(i => @copies[i] - other.copies[i], @is_exact and other.is_exact)
   claim if result.is_exact { @is_exact and other.is_exact }
   claim every i in 0..8 {
@@ -197,6 +204,7 @@ pub fn Number.minus(self, other: Number, label: Str = "") -> Number uses RandomB
 pub fn Number.times(self, other: Number, label: Str = "") -> Number uses RandomBits {
   claim RandomBits.next.calls.size == 1
   claim result.descends_from(self, other, label)
+  claim result.has_source(self, label) or result.has_source(other, label)
   claim result.stays_near(i => @copies[i] * other.copies[i], @is_exact and other.is_exact)
   claim if @is_noise() and other.is_noise() {
     result.history.has(Warning { trouble: :product_of_noise, label })
@@ -231,6 +239,7 @@ pub fn Number.times(self, other: Number, label: Str = "") -> Number uses RandomB
 pub fn Number.over(self, divisor: Number, label: Str = "") -> Number uses RandomBits {
   claim RandomBits.next.calls.size == 1
   claim result.descends_from(self, divisor, label)
+  claim result.has_source(self, label) or result.has_source(divisor, label)
   claim result.stays_near(i => @copies[i] / divisor.copies[i], @is_exact and divisor.is_exact)
   claim if divisor.is_noise() {
     result.history.has(Warning { trouble: :division_by_noise, label })
@@ -258,29 +267,29 @@ pub fn Number.over(self, divisor: Number, label: Str = "") -> Number uses Random
 }
 
 pub fn Number.negated(self) -> Number {
+  claim result.has_source(self, "")
   claim result.has_just(@history, @history)
   claim every i in 0..8 { identical(result.copies[i], -@copies[i]) }
   claim result.is_exact == @is_exact
 
-  Number { ..self, copies: copies.map(@copies, x => -x) }
+  Number { ..self, copies: copies.map(@copies, x => -x), extent: @extent.negated() }
 }
 
 pub fn Number.abs(self) -> Number {
+  claim result.has_source(self, "")
   claim result.has_just(@history, @history)
   claim every i in 0..8 { identical(result.copies[i], @copies[i].abs()) }
   claim result.is_exact == @is_exact
 
-  // Taking the size of noise can't give it digits. Noise of one sign is only tested, since the
-  // prover doesn't know that floats round alike on either side of zero.
+  // Taking the size of noise can't give it digits.
   claim result.gains_no_digits(self, self)
-  tested claim if @is_noise() { result.is_noise() or result.copies == [F64.infinity(); 8] }
+  claim if @is_noise() { result.is_noise() or result.copies == [F64.infinity(); 8] }
 
-  var size = Draft {
-    copies: copies.map(@copies, x => x.abs()),
-    is_exact: @is_exact,
-    history: @history,
-  }
+  if @extent.low > 0.0 { return self }
+  if @extent.high < 0.0 { return @negated() }
 
+  sizes = copies.map(@copies, x => x.abs())
+  var size = Draft { copies: sizes, is_exact: @is_exact, history: @history }
   size.set_known_noise(@is_known_noise or size.hides_signs_of(self, self))
   size.finish(@places, "")
 }
@@ -328,7 +337,7 @@ spec fn Number.has_just(self, first: Warnings, second: Warnings) -> Bool {
 
 // Makes the result of an operation on a and b, with their warnings and those that any operation can
 // cause.
-fn derive(a: Number, b: Number, rounded: Rounded, label: Str) -> Draft {
+inline fn derive(a: Number, b: Number, rounded: Rounded, label: Str) -> Draft {
   proved require if a.is_exact and b.is_exact and rounded.is_exact {
     rules.are_one_finite_value(rounded.copies)
   }

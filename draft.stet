@@ -3,15 +3,39 @@
 part of doubt
 
 type Draft { copies: Copies, is_exact: Bool, is_known_noise: Bool = false, history: Warnings }
+  claim if @is_exact { rules.are_one_finite_value(@copies) }
+  claim if @is_known_noise { not @is_exact and not rules.are_one_infinity_or_nan(@copies) }
 
 // Gives each lost digit a place, from the source's places or else the operation's label.
 inline fn Draft.finish(take self, source: Places, label: Str) -> Number {
-  lost = count_lost(@copies, @is_exact, @is_known_noise)
+  extent = if @is_exact { Extent.at(@copies[0]) } else { Extent.of(@copies) }
+  lost = count_lost(@copies, extent, @is_exact, @is_known_noise)
   Number {
     copies: @copies,
     is_exact: @is_exact,
     is_known_noise: @is_known_noise,
     history: @history,
     places: source.passed_on(lost, label),
+    extent,
+  }
+}
+
+// Finishes a minimum, a maximum or a choice. A number is chosen if any copy chose it.
+inline fn Draft.finish_choice(
+  take self,
+  a: Number,
+  b: Number,
+  is_a_chosen: Bool,
+  is_b_chosen: Bool,
+  label: Str,
+) -> Number {
+  if is_a_chosen and is_b_chosen { return @finish(wider(a, b).places, label) }
+
+  // Every copy is the source's, so the digits can only differ if its known noise has ended.
+  source = if is_a_chosen { a } else { b }
+  if source.is_known_noise {
+    @finish(source.places, label)
+  } else {
+    Number { ..source, history: @history }
   }
 }

@@ -5,6 +5,7 @@ part of doubt
 pub fn Number.sqrt(self, label: Str = "") -> Number uses RandomBits {
   claim RandomBits.next.calls.size == 1
   claim result.descends_from(self, self, label)
+  claim result.has_source(self, label)
   claim result.stays_near(i => @copies[i].sqrt(), @is_exact)
   claim if result.is_exact { @is_exact }
   claim if @is_noise() {
@@ -25,6 +26,7 @@ pub fn Number.sqrt(self, label: Str = "") -> Number uses RandomBits {
 pub fn Number.pow(self, exponent: Number, label: Str = "") -> Number uses RandomBits {
   claim RandomBits.next.calls.size == 1
   claim result.descends_from(self, exponent, label)
+  claim result.has_source(self, label) or result.has_source(exponent, label)
   claim if exponent.copies.all(x => x > 0.0) { result.gains_no_digits(self, self) }
 
   // Zero to a positive power is exactly zero, so long as the exponent has a digit to trust.
@@ -93,6 +95,7 @@ pub fn Number.pow(self, exponent: Number, label: Str = "") -> Number uses Random
 pub fn Number.ln(self, label: Str = "") -> Number uses RandomBits {
   claim RandomBits.next.calls.size == 1
   claim result.descends_from(self, self, label)
+  claim result.has_source(self, label)
   claim result.follows(self, x => x.ln(), 1.0, 0.0)
   claim if @is_noise() {
     result.history.has(Warning { trouble: :function_of_noise, label })
@@ -108,6 +111,7 @@ pub fn Number.ln(self, label: Str = "") -> Number uses RandomBits {
 pub fn Number.exp(self, label: Str = "") -> Number uses RandomBits {
   claim RandomBits.next.calls.size == 1
   claim result.descends_from(self, self, label)
+  claim result.has_source(self, label)
   claim result.follows(self, x => x.exp().clamp(0.0, F64.infinity()), 0.0, 1.0)
 
   @apply(elementary.exp, label).finish(@places, label)
@@ -116,6 +120,7 @@ pub fn Number.exp(self, label: Str = "") -> Number uses RandomBits {
 pub fn Number.sin(self, label: Str = "") -> Number uses RandomBits {
   claim RandomBits.next.calls.size == 1
   claim result.descends_from(self, self, label)
+  claim result.has_source(self, label)
   claim result.follows(self, x => x.sin_full_range().clamp(-1.0, 1.0), 0.0, 0.0)
   claim if warns_of_noise(result.history, label) and not warns_of_noise(@history, label) {
     result.digits() == 0
@@ -131,6 +136,7 @@ pub fn Number.sin(self, label: Str = "") -> Number uses RandomBits {
 pub fn Number.cos(self, label: Str = "") -> Number uses RandomBits {
   claim RandomBits.next.calls.size == 1
   claim result.descends_from(self, self, label)
+  claim result.has_source(self, label)
   claim result.follows(self, x => x.cos_full_range().clamp(-1.0, 1.0), 0.0, 1.0)
   claim if warns_of_noise(result.history, label) and not warns_of_noise(@history, label) {
     result.digits() == 0
@@ -146,6 +152,7 @@ pub fn Number.cos(self, label: Str = "") -> Number uses RandomBits {
 pub fn Number.atan(self, label: Str = "") -> Number uses RandomBits {
   claim RandomBits.next.calls.size == 1
   claim result.descends_from(self, self, label)
+  claim result.has_source(self, label)
   claim result.follows(self, x => x.atan(), 0.0, 0.0)
 
   @apply(elementary.atan, label).finish(@places, label)
@@ -153,10 +160,7 @@ pub fn Number.atan(self, label: Str = "") -> Number uses RandomBits {
 
 // To a function that repeats, a number is noise once its units are in doubt, however many digits it
 // has. The copies of the result may then agree by luck, with the truth nowhere near them.
-fn Number.may_skip_periods(self) -> Bool {
-  extent = Extent.of(@copies)
-  extent.high - extent.low >= 1.0
-}
+fn Number.may_skip_periods(self) -> Bool { @extent.high - @extent.low >= 1.0 }
 
 spec fn warns_of_noise(history: Warnings, label: Str) -> Bool {
   history.has(Warning { trouble: :function_of_noise, label })

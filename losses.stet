@@ -4,7 +4,20 @@
 part of doubt
 
 // Lists the places where this number lost digits, with how many each took, the largest count first.
-pub fn Number.losses(self) -> List<Loss> { @places.losses() }
+pub fn Number.losses(self) -> List<Loss> {
+  claim result.sum(loss => loss.count) == @lost_digits()
+  claim every loss in result {
+    loss.count >= 1 and any digit in 0..@places.count { @places.of(digit) == loss.place }
+  }
+
+  claim every j in 0..result.size {
+    every i in 0..j {
+      result[i].place != result[j].place and result[i].count >= result[j].count
+    }
+  }
+
+  @places.losses()
+}
 
 // Returns the number's report with its losses, as in "0.3700000000000; digits lost: 2 in change".
 pub fn Number.explanation(self) -> Text {
@@ -15,33 +28,50 @@ pub fn Number.explanation(self) -> Text {
 // Names a stage of a calculation after the fact. Returns this number with the name as the place of
 // each lost digit that had none. Its warnings keep their labels.
 pub fn Number.in_stage(self, name: Str) -> Number {
+  claim identical(result.copies, @copies) and identical(result.history, @history)
+  claim result.digits() == @digits() and result.is_known_noise == @is_known_noise
+  claim every digit in 0..result.places.count {
+    result.places.of(digit) == if @places.of(digit) == "" { name } else { @places.of(digit) }
+  }
+
   Number { ..self, places: @places.in_stage(name) }
 }
 
-fn count_lost(values: Copies, is_exact: Bool, is_known_noise: Bool) -> places.Count {
+spec fn Number.lost_digits(self) -> Int {
+  if @is_exact or rules.are_one_infinity_or_nan(@copies) { 0 } else { 15 - @digits() }
+}
+
+// Each digit that the source had lost too keeps its place, and any other has the label.
+spec fn Number.has_source(self, source: Number, label: Str) -> Bool {
+  every digit in 0..@places.count {
+    @places.of(digit) == if digit < source.places.count { source.places.of(digit) } else { label }
+  }
+}
+
+inline fn count_lost(
+  values: Copies,
+  extent: Extent,
+  is_exact: Bool,
+  is_known_noise: Bool,
+) -> places.Count {
   if is_exact or are_one_infinity_or_nan(values) { return 0 }
   if is_known_noise { return digits.max_rounded_digits }
 
-  digits.max_rounded_digits - Extent.of(values).agreed_digits()
+  digits.max_rounded_digits - extent.agreed_digits()
 }
 
-// The source of a minimum, a maximum or a choice. A number is chosen if any copy chose it.
-fn source_of_choice(a: Number, b: Number, is_a_chosen: Bool, is_b_chosen: Bool) -> read Number {
-  if not is_b_chosen { a } else if not is_a_chosen { b } else { wider(a, b) }
-}
-
-// The source of a sum or a difference, where it's the size of an error that matters.
-fn wider(a: Number, b: Number) -> read Number {
-  (first, second) = (Extent.of(a.copies), Extent.of(b.copies))
-  if first.is_finite() and second.is_finite() {
-    if first.is_wider_than(second) { return a }
-    if second.is_wider_than(first) { return b }
+// The source of a sum, a difference or a split choice, where it's the size of an error that
+// matters.
+inline fn wider(a: Number, b: Number) -> read Number {
+  if a.extent.is_finite() and b.extent.is_finite() {
+    if a.extent.is_wider_than(b.extent) { return a }
+    if b.extent.is_wider_than(a.extent) { return b }
   }
 
   poorer(a, b)
 }
 
-// The source of any other result, and of those that the rules above leave open.
+// The source of any other result, and of one that `wider` leaves open.
 fn poorer(a: Number, b: Number) -> read Number {
   if b.places.count > a.places.count { b } else { a }
 }

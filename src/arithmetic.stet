@@ -152,13 +152,13 @@ inline fn round_ordinary(
 }
 
 // Whether some copy of a sum is smaller than its term by more than this factor.
-pub fn shrinks(term: Copies, total: Copies, factor: F64) -> Bool {
-  var has_shrunk = false
+pub simd fn shrinks(term: Copies, total: Copies, factor: F64) -> Bool {
+  var shrunk: u64 = 0
   for index in 0..copy_count {
-    has_shrunk |= total[index].abs() * factor < term[index].abs()
+    shrunk |= if total[index].abs() * factor < term[index].abs() { 1 } else { 0 }
   }
 
-  has_shrunk
+  shrunk != 0
 }
 
 proof fn exact_quotient_has_no_error(a: F64, b: F64) {

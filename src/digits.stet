@@ -16,19 +16,27 @@ const smallest_float = F64.from_bits(1)
 // The lowest and highest copies. Both are NaN if any copy is.
 pub data Extent { low: F64, high: F64 }
 
-pub fn Extent.of(copies: Copies) -> Extent {
-  claim if copies.any(x => x.is_nan()) {
-    result.low.is_nan() and result.high.is_nan()
+pub spec fn Extent.fits(self, copies: Copies) -> Bool {
+  opaque
+
+  if copies.any(x => x.is_nan()) {
+    @low.is_nan() and @high.is_nan()
   } else {
-    copies.has(result.low)
-      and copies.has(result.high)
-      and copies.all(x => result.low <= x <= result.high)
+    copies.has(@low) and copies.has(@high) and copies.all(x => @low <= x <= @high)
   }
+}
+
+pub simd fn Extent.of(copies: Copies) -> Extent {
+  claim result.fits(copies)
 
   var low = copies[0], high = copies[0]
   for x in copies { (low, high) = (min(low, x), max(high, x)) }
   Extent { low, high }
 }
+
+pub fn Extent.at(value: F64) -> Extent { Extent { low: value, high: value } }
+
+pub fn Extent.negated(self) -> Extent { Extent { low: -@high, high: -@low } }
 
 pub fn Extent.middle(self) -> F64 {
   if @low == @high { @low } else { @low / 2.0 + @high / 2.0 }
@@ -53,11 +61,19 @@ pub inline fn Extent.agreed_digits(self) -> Digits {
 
   // This is negative if the copies differ in sign.
   size = max(@low, -@high)
+  if size > 0.0 { digits_between(size, max(@high, -@low)) } else { 0 }
+}
+
+// This sees only the least and greatest size of a copy, so a number and its negation get one count.
+inline fn digits_between(size: F64, largest: F64) -> Digits {
+  claim result <= max_rounded_digits
+  claim if result > 0 and 0.0 < size and not (size > largest) {
+    size.is_finite() and largest.is_finite()
+  }
 
   // One more step between floats allows for the rounding of the middle, and keeps copies that
   // happen to be equal from claiming more digits than a float has.
-  span = @high - @low + size.abs() * F64.epsilon() + smallest_float
-  prove if @low <= @high { not (span * 10.0 <= 0.0) }
+  span = largest - size + size * F64.epsilon() + smallest_float
   count_tens_quickly(span, size) else count_tens(span, size)
 }
 
@@ -90,14 +106,6 @@ inline fn count_tens_quickly(span: F64, size: F64) -> Digits? {
   scaled = span * powers_of_ten[least]
   if (scaled - size).abs() <= size * 1e-14 { return none }
   least + Int(scaled < size)
-}
-
-// A quick test that the copies share a digit. If it fails, they still may.
-pub fn clearly_agree(copies: Copies) -> Bool {
-  limit = copies[0].abs() * 0.01
-  var far_count = 0
-  for x in copies { far_count += Int(not ((x - copies[0]).abs() <= limit)) }
-  far_count == 0 and 1e-300 < limit < F64.infinity()
 }
 
 // Writes a finite float with `count` significant digits. It uses an exponent sooner than pad a
