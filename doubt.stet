@@ -54,8 +54,8 @@ pub type Number {
   // An exact number is one finite value, however it was made.
   claim if @is_exact { rules.are_one_finite_value(@copies) }
   claim if @is_known_noise { not @is_exact and not rules.are_one_infinity_or_nan(@copies) }
-  // It has a place for each digit that it has lost, and for no other.
   claim @extent.fits(@copies)
+  // It has a place for each digit that it has lost, and for no other.
   claim @places.count == count_lost(@copies, @extent, @is_exact, @is_known_noise)
 
 // Takes a float at its binary value, as if it had no error.
@@ -272,7 +272,9 @@ pub fn Number.negated(self) -> Number {
   claim every i in 0..8 { identical(result.copies[i], -@copies[i]) }
   claim result.is_exact == @is_exact
 
-  Number { ..self, copies: copies.map(@copies, x => -x), extent: @extent.negated() }
+  negations = copies.map(@copies, x => -x)
+  proof digits.negation_fits(@extent, @copies, negations)
+  Number { ..self, copies: negations, extent: @extent.negated() }
 }
 
 pub fn Number.abs(self) -> Number {

@@ -38,6 +38,11 @@ pub fn Extent.at(value: F64) -> Extent { Extent { low: value, high: value } }
 
 pub fn Extent.negated(self) -> Extent { Extent { low: -@high, high: -@low } }
 
+pub proof fn negation_fits(extent: Extent, copies: Copies, negations: Copies) {
+  require extent.fits(copies), every i in 0..8 { identical(negations[i], -copies[i]) }
+  claim extent.negated().fits(negations)
+}
+
 pub fn Extent.middle(self) -> F64 {
   if @low == @high { @low } else { @low / 2.0 + @high / 2.0 }
 }
