@@ -2,8 +2,8 @@
 
 A float replacement that tells you how many of its digits mean anything. A `Number` is eight copies
 of a float, and each operation rounds them up or down by random bits that you provide. It prints
-only the digits on which they agree, remembers trouble such as a severe cancellation, and notices
-when rounding decided a comparison.
+only the digits on which they agree, remembers trouble such as a severe cancellation, notices when
+rounding decided a comparison, and says where its digits were lost.
 
 Add it with `stet add DIR lab/doubt`, where DIR is this folder. It needs no permissions.
 
@@ -36,12 +36,45 @@ demo/main.stet shows more, beside what plain floats give.
 | Make a number | `exact(0.5)` takes a float as it is. `parse("0.1")` reads a decimal, and rounds it at random |
 | Calculate | `plus`, `minus`, `times`, `over`, `negated`, `abs`, `min`, `max`, `sqrt`, `pow`, `exp`, `ln`, `sin`, `cos`, `atan` |
 | Read a number | `"{x}"`, `report()`, `digits()`, `is_noise()`, `warnings()`, `value()`, `copies`, `is_exact` |
+| Find where digits were lost | `explanation()`, or `losses()` for a list of `Loss { place, count }`. `in_stage(name)` names the losses that have no label |
 | Compare | `less_than`, `at_most`, `equals`, `at_least` and `greater_than` return a `Verdict` |
 | Use a verdict | `answer()` is `yes`, `no` or `unstable`. `choose(a, b)` picks for each copy. To branch anyway, ask `majority()`, and mark what comes of it with `x.after(verdict)` |
 
 An operation that can cause trouble takes a label as its last argument. Use labels for places in your
 code, and not for passes of a loop, since an operation slows down with each distinct warning that it
 carries. NOTES.md says what raises each warning.
+
+## Where the digits were lost
+Warnings don't say which line to rewrite: a result can have one and be right, or lose many digits with
+none. So a number also remembers a *place* for each of the 15 digits that it has lost, which is the
+label of the operation that lost it. Digits that come back forget their places. Instead of labeling
+every operation, name a stage afterward with `in_stage`.
+
+Here the textbook formula for the small root of x^2 - 10000x + 1 leaves only eight digits:
+
+```
+b = exact(10000)
+root = b.times(b).minus(exact(4)).sqrt().in_stage("discriminant")
+textbook = b.minus(root).over(exact(2)).in_stage("formula")
+Console.print(textbook.explanation())
+// 0.00010000000 (severe cancellation); digits lost: 7 in formula
+```
+
+Both lines subtract, but the discriminant lost nothing. So rewrite the formula without its subtraction:
+
+```
+repaired = exact(2).over(b.plus(root)).in_stage("formula")
+Console.print(repaired.explanation())  // 0.000100000001000000
+```
+
+Places are a guide, with two limits:
+- **Where both operands brought error, only one is blamed.** A result inherits places from one operand,
+  its *source*. That's mostly the one whose copies span more for a sum, and the one with fewer digits
+  for a product (NOTES.md has the rule). A number with `5 in left` plus an equal one with `5 in right`
+  has just `5 in left`, so look again after each repair.
+- **A place can be charged one digit for a slight loss** that happened to cross a boundary.
+  `parse("100.15").minus(exact(100), "change").minus(exact(0.01), "fee")` has `2 in change, 1 in fee`,
+  though the fee made the relative error only 7% larger.
 
 ## How far to trust it
 The count of digits is an estimate. On the problems in tests/accuracy.tests, run 30,000 times or more
@@ -93,7 +126,8 @@ and some down, so that the copies drift apart if a loop repeats the library's er
 one of 61, which the answer picks. If two results get the same one, their drifts can cancel in a
 difference or a ratio, and a long loop of those may print wrong last digits.
 
-Arithmetic takes about 40 ns an operation on a server with AVX-512 (bench/main.stet).
+Arithmetic takes about 70 ns an operation on a server with AVX-512 (bench/main.stet). About a third of
+that is for places, however long the calculation has run.
 
 ## What's proved
 These hold for any operands and any bits. "Arithmetic" is `plus`, `minus`, `times`, `over` and
@@ -144,8 +178,20 @@ remainder (src/rules.stet). That this means what it should is tested against fra
 **Noise**
 - If every operand has copies of both signs, the result of `abs`, `times`, `min`, `max` or `choose`
   has no digits. Nor has a power of such a number whose exponent is above zero in every copy.
+- The size of noise is noise, unless its copies are all infinite.
 - A sine or cosine that adds a warning of a function of noise has no digits.
 - Noise has no digits, and an infinity or a NaN that every copy has is never noise.
+
+**Losses**
+- A number's losses are each at least 1, and add up to exactly the digits that it has lost, however it
+  was made. Each is for the place of some lost digit, no place is listed twice, and the largest count
+  comes first.
+- A result takes places from just one of its operands. A lost digit which that operand had lost too
+  keeps its place, and any other has the operation's label, or an unstable comparison's for `choose`.
+  For `choose`, some copy chose that operand. The rest of the rule that picks it is only tested.
+- `in_stage` gives its name to just the lost digits that had no place, and changes no copy, count of
+  digits or warning.
+- A number keeps at most 15 labels for its places.
 
 No index or sum in the package's own code can panic. It has seven explicit panics, in reading and
 writing decimals, for cases that should be impossible. The compiler checks that an operation has no
@@ -164,8 +210,10 @@ input but its arguments and `RandomBits`, so the same bits give the same copies.
   the truth, which it documents for all but `atan`. All six are compared with power series on big
   integers, which don't use the library's versions.
 - That a loop which repeats one of the six functions prints only true digits.
-- That the size of noise is noise when its copies don't have both signs. (If they're all infinite, the
-  size is `Infinity`.) And just which results are known noise, on drawn calculations.
+- Just which results are known noise, on drawn calculations.
+- Which operand is the source, each place's own count and the order of equal counts, against a plain
+  model on drawn calculations. And the text of explanations, and the examples of places above.
+- That drawn calculations give the copies, digits and reports that they did before numbers had places.
 - How many digits a number has, and that every copy is within one unit of the last digit printed.
 - That the weighted copies are right on average, the table of rates above (on 100,000 seeds), and an
   example of each limit in bold that follows it.

@@ -130,3 +130,27 @@ test "a stage name changes nothing else, and draws no bits" with RandomBits = Se
     expect staged.report() == number.report()
   }
 }
+
+// The rest are README.md's examples.
+
+test "a poor root is traced to its formula, and repaired" (seed: u64)
+    with RandomBits = Seeded(seed) {
+  b = exact(10000)
+  root = b.times(b).minus(exact(4)).sqrt().in_stage("discriminant")
+  textbook = b.minus(root).over(exact(2)).in_stage("formula")
+  expect textbook.explanation() == "0.00010000000 (severe cancellation); digits lost: 7 in formula"
+
+  repaired = exact(2).over(b.plus(root)).in_stage("formula")
+  expect repaired.explanation() == "0.000100000001000000"
+}
+
+test "only one of two operands that brought error is blamed" (seed: u64)
+    with RandomBits = Seeded(seed) {
+  g = gap(label: "")
+  expect g.in_stage("left").plus(g.in_stage("right")).losses() == [lost(5, "left")]
+}
+
+test "a slight loss can be charged a whole digit" (seed: u64) with RandomBits = Seeded(seed) {
+  net = parse("100.15").minus(exact(100), "change").minus(exact(0.01), "fee")
+  expect net.losses() == [lost(2, "change"), lost(1, "fee")]
+}
