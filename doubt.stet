@@ -128,7 +128,7 @@ pub fn Number.digits(self) -> Int {
 // an infinity or a NaN that every copy has isn't.
 pub fn Number.is_noise(self) -> Bool {
   claim if @is_exact or rules.are_one_infinity_or_nan(@copies) { not result }
-  claim if result { @digits() == 0 }
+  claim result == (@digits() == 0 and not rules.are_one_infinity_or_nan(@copies))
 
   @places.count == digits.max_rounded_digits
 }

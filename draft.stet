@@ -9,6 +9,8 @@ type Draft { copies: Copies, is_exact: Bool, is_known_noise: Bool = false, histo
 // Gives each lost digit a place, from the source's places or else the operation's label.
 inline fn Draft.finish(take self, source: Places, label: Str) -> Number {
   extent = if @is_exact { Extent.at(@copies[0]) } else { Extent.of(@copies) }
+  prove extent.fits(@copies) by { cases @is_exact }
+
   lost = count_lost(@copies, extent, @is_exact, @is_known_noise)
   Number {
     copies: @copies,

@@ -34,7 +34,11 @@ pub simd fn Extent.of(copies: Copies) -> Extent {
   Extent { low, high }
 }
 
-pub fn Extent.at(value: F64) -> Extent { Extent { low: value, high: value } }
+pub fn Extent.at(value: F64) -> Extent {
+  claim result.fits([value; 8])
+
+  Extent { low: value, high: value }
+}
 
 pub fn Extent.negated(self) -> Extent { Extent { low: -@high, high: -@low } }
 
