@@ -126,7 +126,7 @@ and some down, so that the copies drift apart if a loop repeats the library's er
 one of 61, which the answer picks. If two results get the same one, their drifts can cancel in a
 difference or a ratio, and a long loop of those may print wrong last digits.
 
-Arithmetic takes about 70 ns an operation on a server with AVX-512 (bench/main.stet). About a third of
+Arithmetic takes about 65 ns an operation on a server with AVX-512 (bench/main.stet). About a third of
 that is for places, however long the calculation has run.
 
 ## What's proved

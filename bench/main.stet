@@ -35,5 +35,14 @@ fn main() {
     near = exact(100).plus(third)
     measure("minus, losing digits", third, _ => near.minus(exact(100), "change"))
     measure("regain and lose", third, x => x.plus(exact(100), "up").minus(exact(100), "down"))
+
+    // This has lost digits in 12 places and regained them, so each new loss has those to drop.
+    var worn = third
+    for n in 1..=12 {
+      worn = worn.minus(exact(F64.from_decimal(3, -n)), "step {n}")
+    }
+
+    healed = worn.plus(near)
+    measure("minus, after 12", third, _ => healed.minus(exact(100), "change"))
   }
 }

@@ -77,6 +77,7 @@ pub fn Places.losses(self) -> List<Loss> {
 
   var losses = List<Loss>()
   for digit in 0..@count {
+    invariant every loss in losses { 1 <= loss.count <= digit }
     invariant every j in 0..losses.size {
       every i in 0..j { losses[i].place != losses[j].place }
     }
@@ -94,24 +95,37 @@ pub fn Places.losses(self) -> List<Loss> {
 }
 
 fn place_in(runs: Frozen<Run>?, digit: Count) -> Str {
+  claim terminates
   claim result == held_by(runs, digit)
 
-  run = runs else return ""
-  if run.start <= digit { run.place } else { place_in(run.earlier, digit) }
+  var rest: read Frozen<Run>? = runs
+  while rest is some(run) {
+    invariant held_by(rest, digit) == held_by(runs, digit)
+    decreases if rest is some(next) { next.start + 1 } else { 0 }
+
+    if run.start <= digit { return run.place }
+    rest = run.earlier
+  }
+
+  ""
 }
 
 // Gives this place to every digit from `start` on.
 fn with_run(runs: Frozen<Run>?, start: Count, place: Str) -> Frozen<Run>? {
   proved require start < 15
 
+  claim terminates
   claim every digit in 0..15 {
     held_by(result, digit) == if digit < start { held_by(runs, digit) } else { place }
   }
 
-  match runs {
-    some(run) if run.start >= start => with_run(run.earlier, start, place)
-    some(run) if run.place == place => runs
-    none if place.is_empty() => none
-    else => Frozen.of(Run { start, place, earlier: runs })
+  var kept: read Frozen<Run>? = runs
+  while kept is some(run) and run.start >= start {
+    invariant every digit in 0..start { held_by(kept, digit) == held_by(runs, digit) }
+    decreases if kept is some(next) { next.start + 1 } else { 0 }
+
+    kept = run.earlier
   }
+
+  if place_in(kept, start) == place { kept } else { Frozen.of(Run { start, place, earlier: kept }) }
 }
