@@ -1,5 +1,11 @@
 # Notes
 
+## Open questions about the spec
+- **Can a hypotenuse be known noise?** Its ticket doesn't say, and the earlier rule was that any result
+  which it didn't list is judged by its copies. But then a residual whose copies differ only in sign,
+  with 0 or itself as the other side, would get 15 wrong digits, where `abs` (rule 10) and the
+  written-out formula give noise. So it's read as yes, by the rule under *Known noise* below.
+
 ## Rules that must always hold
 1. A result that a float can hold exactly is never perturbed.
 2. Any other result of arithmetic is rounded to the float just below it or the one just above, and
@@ -20,6 +26,9 @@
     stage name that it was given.
 13. Places never change a copy, a count of digits, a warning or a report.
 14. However long a calculation runs, remembering places doesn't make it ever slower or larger.
+15. No copy of a hypotenuse is negative. For the same bits, swapping its sides or changing the sign of
+    either changes no copy.
+16. Where every copy's true length is between 1e-307 and 1.79e308, a hypotenuse adds no warning.
 
 ## Other rules
 - A warning has a kind, and the label that the caller gave the operation, if any.
@@ -50,6 +59,8 @@
     a dividend.
   - It lasts through `plus`, `minus`, `min`, `max` and `choose` if the other number is noise or an
     exact zero, unless no copy chose it. A copy that ties in `min` or `max` has chosen both.
+  - It comes of `hypot` as it would of adding the sides' absolute values: when one side is known noise
+    or has copies of both signs, and the other is noise or an exact zero.
   - No other result is known noise, and nor is one that's exact, or one infinity or NaN in every copy.
 - A number has an exponent if it would otherwise end in zeros that may not be its digits, or if it's
   under 1e-6.
@@ -57,6 +68,9 @@
   or a float next to it, but never across zero for `pow` and `exp`, or past 1 for `sin` and `cos`. With
   exact arguments, each of those floats goes to at least one copy. So a result less its nearest float
   has a copy that's zero, and dividing by it warns of `division_by_zero` as well as of noise.
+- `hypot` is one operation, which rounds the true length as arithmetic is rounded (rules 1 and 2). A
+  copy is NaN if either side's is, and otherwise positive infinity if either side's is infinite. Its
+  only warnings of its own are `overflow` and `underflow`, which go by the length and not the squares.
 - A copy whose nearest float is infinite stays infinite. One that's only just above the largest float
   may be rounded up to infinity. `parse` refuses text of the first kind.
 - `majority()` gives a tie to the first copy.
@@ -83,8 +97,8 @@
   operands, the first of these rules that separates them decides:
   1. In `min`, `max` or `choose`, a number that no copy chose isn't the source. A copy that ties in
      `min` or `max` has chosen both.
-  2. In those, `plus` and `minus`, it's the one whose copies span more, unless a copy of either isn't
-     finite. A span is rounded to a float's precision, but never overflows.
+  2. In those, `plus`, `minus` and `hypot`, it's the one whose copies span more, unless a copy of either
+     isn't finite. A span is rounded to a float's precision, but never overflows.
   3. It's the one that has lost more digits.
   4. It's the first, which for `choose` is the number for yes.
 - `in_stage` makes a name the place of each lost digit whose place was empty, and changes nothing else.
