@@ -104,3 +104,60 @@ pub fn square_root(a: F64) -> Bracket {
   remainder = root.mul_add(-root, a.ldexp(-2 * scale))
   around(nearest, remainder / (2.0 * root), scale)
 }
+
+pub fn hypotenuse(a: F64, b: F64) -> Bracket {
+  if a.is_nan() or b.is_nan() { return exactly(F64.nan()) }
+
+  (long, short) = (max(a.abs(), b.abs()), min(a.abs(), b.abs()))
+  if short == 0.0 or not long.is_finite() { exactly(long) } else { scaled_hypotenuse(long, short) }
+}
+
+// Both sides are finite and positive. They're scaled so that the longer is just under 1. The
+// standard library's `hypot` wouldn't do, since it doesn't promise how near the truth it is.
+fn scaled_hypotenuse(long: F64, short: F64) -> Bracket {
+  (x, scale) = long.frexp()
+
+  // A side whose square would underflow is too short to sway a rounding, but it still has to make
+  // the length inexact.
+  y = max(short.ldexp(-scale), 1e-100)
+
+  // The plain formula can miss the nearest float, so one step of Newton's method corrects it.
+  rough = (x * x + y * y).sqrt()
+  nearest = (rough + excess_of_squares(x, y, rough) / (2.0 * rough)).ldexp(scale)
+  if not nearest.is_finite() { return exactly(nearest) }
+
+  length = nearest.ldexp(-scale)
+  around(nearest, excess_of_squares(x, y, length) / (rough + length), scale)
+}
+
+// Returns x^2 + y^2 - length^2. Nothing is lost until the squares have canceled, so the answer has
+// the true sign, and is zero only for the exact length.
+fn excess_of_squares(x: F64, y: F64, length: F64) -> F64 {
+  var parts = [
+    x * x,
+    x.mul_add(x, -(x * x)),
+    y * y,
+    y.mul_add(y, -(y * y)),
+    -(length * length),
+    length.mul_add(-length, length * length),
+  ]
+
+  // This is Shewchuk's Grow-Expansion. It keeps the parts' exact total, and leaves each that isn't
+  // zero far larger than all those before it.
+  for high in 1..parts.size {
+    for low in 0..high {
+      (parts[high], parts[low]) = sum_and_error(parts[high], parts[low])
+    }
+  }
+
+  var total = 0.0
+  for part in parts { total += part }
+  total
+}
+
+// This is Knuth's TwoSum.
+fn sum_and_error(a: F64, b: F64) -> (F64, F64) {
+  nearest = a + b
+  b_part = nearest - a
+  (nearest, (a - (nearest - b_part)) + (b - b_part))
+}

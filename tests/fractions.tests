@@ -37,6 +37,8 @@ pub fn Fraction.times(self, other: Fraction) -> Fraction {
   }
 }
 
+pub fn Fraction.squared(self) -> Fraction { @times(self) }
+
 pub fn Fraction.over(self, other: Fraction) -> Fraction {
   Fraction {
     numerator: @numerator.mul(other.denominator).mul_int(other.numerator.sign()),
@@ -47,6 +49,11 @@ pub fn Fraction.over(self, other: Fraction) -> Fraction {
 // Returns -1, 0 or 1 as this fraction is less than x, equal to it or greater.
 pub fn Fraction.compare(self, x: F64) -> Int {
   if x.is_finite() { @minus(Fraction.of(x)).numerator.sign() } else if x > 0.0 { -1 } else { 1 }
+}
+
+// Compares this fraction's square root likewise, with a fraction that isn't negative.
+pub fn Fraction.compare_root(self, other: Fraction) -> Int {
+  @minus(other.squared()).numerator.sign()
 }
 
 pub fn Fraction.to_float(self) -> F64 {
@@ -93,6 +100,15 @@ pub fn random_copies(edit rng: random.Rng) -> [F64; 8] {
   }
 
   found
+}
+
+// Returns two sides and their exact hypotenuse, by Euclid's formula. They have up to 53 bits, and
+// may be at either end of the floats' range.
+pub fn random_triple(edit rng: random.Rng) -> (F64, F64, F64) {
+  m = rng.between(2, 1 << if rng.chance(0.5) { 26 } else { rng.between(1, 26) })
+  n = rng.between(1, min(m - 1, 1 << rng.between(1, 40)))
+  unit = (1.0).ldexp([-1074, 0, 971, rng.between(-1074, 971)][rng.below(4)])
+  (F64(m * m - n * n) * unit, F64(2 * m * n) * unit, F64(m * m + n * n) * unit)
 }
 
 // Returns the value of a printed number, the worth of its last digit, and its count of digits.
