@@ -23,6 +23,13 @@ pub fn Number.sqrt(self, label: Str = "") -> Number uses RandomBits {
   root.finish(@places, label)
 }
 
+// Returns the square root of the sum of two numbers' squares. Only the length itself can overflow
+// or underflow, and never the squares.
+pub fn Number.hypot(self, other: Number, label: Str = "") -> Number uses RandomBits {
+  rounded = arithmetic.hypotenuse(@copies, other.copies, RandomBits.next())
+  derive(self, other, rounded, label).finish(wider(self, other).places, label)
+}
+
 pub fn Number.pow(self, exponent: Number, label: Str = "") -> Number uses RandomBits {
   claim RandomBits.next.calls.size == 1
   claim result.descends_from(self, exponent, label)

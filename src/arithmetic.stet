@@ -87,6 +87,11 @@ pub simd fn square_root(a: Copies, bits: u64) -> Rounded {
   round_ordinary(a, a, nearest, errors, bits) else round(bits, k => bracket.square_root(a[k]))
 }
 
+// This has no vector form, since each copy is scaled by its own exponent.
+pub fn hypotenuse(a: Copies, b: Copies, bits: u64) -> Rounded {
+  round(bits, k => bracket.hypotenuse(a[k], b[k]))
+}
+
 // With operands in this range, neither a result nor its error can overflow or underflow.
 inline fn is_ordinary(x: F64) -> Bool { (x.abs() <= 1e120) & ((x.abs() >= 1e-120) | (x == 0.0)) }
 

@@ -123,9 +123,9 @@ test "six copies are tossed, and two are right on average" {
 
 test "an operation draws one word of bits, whether or not it rounds" {
   x = exact(each(1.0, 0.1, F64.nan()))
-  y = x.plus(x).minus(x).times(x).over(x).sqrt().pow(x).exp().ln().sin().cos().atan()
+  y = x.plus(x).minus(x).times(x).over(x).sqrt().pow(x).exp().ln().sin().cos().atan().hypot(x)
   _ = y.negated().abs().min(x).max(x).less_than(x).choose(x, y)
-  expect RandomBits.next.calls.size == 11
+  expect RandomBits.next.calls.size == 12
 }
 
 test "zero times noise is exact, though its copies differ in sign" {
