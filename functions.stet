@@ -27,7 +27,12 @@ pub fn Number.sqrt(self, label: Str = "") -> Number uses RandomBits {
 // or underflow, and never the squares.
 pub fn Number.hypot(self, other: Number, label: Str = "") -> Number uses RandomBits {
   rounded = arithmetic.hypotenuse(@copies, other.copies, RandomBits.next())
-  derive(self, other, rounded, label).finish(wider(self, other).places, label)
+  var length = derive(self, other, rounded, label)
+
+  // Like a sum of the sides' sizes, a length no longer shows that their signs were in doubt.
+  (width, height) = (@abs(), other.abs())
+  length.set_known_noise(width.stays_noise_with(height) or height.stays_noise_with(width))
+  length.finish(wider(self, other).places, label)
 }
 
 pub fn Number.pow(self, exponent: Number, label: Str = "") -> Number uses RandomBits {

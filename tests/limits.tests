@@ -45,6 +45,13 @@ test "known noise gets wrong digits from a number that has digits" (seed: u64) {
   }
 }
 
+test "a hypotenuse of noise and a tiny side gets wrong digits too" (seed: u64)
+    with RandomBits = Seeded(seed) {
+  // The truth is 1e-40.
+  length = error_of_a_tie().hypot(exact(1e-40))
+  expect length.report() == "2.77555756156289e-17 (severe cancellation)"
+}
+
 test "a cosine hides that a tie's copies differ in sign" (seed: u64)
     with RandomBits = Seeded(seed) {
   // The truth is 1.

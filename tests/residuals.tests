@@ -26,6 +26,16 @@ test "so is that size as a percentage, or in a norm" (seed: u64) with RandomBits
   expect "{exact(0).plus(d.times(d)).plus(z.times(z)).sqrt()}" == "noise"
 }
 
+test "so is a hypotenuse of residuals" (seed: u64) with RandomBits = Seeded(seed) {
+  (d, third) = (residual(), exact(1).over(exact(3)))
+  for side in [d, d.abs()] {
+    for other in [exact(0), d, d.abs(), third.minus(third)] {
+      expect side.hypot(other, "norm").report() == "noise (severe cancellation)"
+      expect other.hypot(side, "norm").report() == "noise (severe cancellation)"
+    }
+  }
+}
+
 test "the size of a near tie's residual is noise" (seed: u64) with RandomBits = Seeded(seed) {
   error = exact(1).plus(exact(0.003)).minus(exact(1)).minus(exact(0.003))
   expect error.abs().report() == "noise (severe cancellation)"
@@ -57,6 +67,7 @@ test "a residual's size keeps its value and its votes" (seed: u64) with RandomBi
 test "digits can come back after a residual" (seed: u64) with RandomBits = Seeded(seed) {
   size = residual().abs()
   expect size.plus(exact(1)).report() == "1.00000000000000 (severe cancellation)"
+  expect size.hypot(exact(1)).report() == "1.00000000000000 (severe cancellation)"
   expect size.times(exact(0)).is_exact and "{size.times(exact(0))}" == "0"
 
   n = residual().times(exact((1.0).ldexp(65)))
@@ -99,6 +110,8 @@ test "however residuals are measured and combined, no wrong digit is printed" (s
         measure.plus(size),
         size.minus(measure),
         measure.abs().max(size.abs()),
+        measure.hypot(size),
+        random_residual(edit rng).hypot(measure),
         measure.negated(),
         scale.times(measure),
         measure.over(scale),
