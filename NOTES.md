@@ -59,8 +59,8 @@
     a dividend.
   - It lasts through `plus`, `minus`, `min`, `max` and `choose` if the other number is noise or an
     exact zero, unless no copy chose it. A copy that ties in `min` or `max` has chosen both.
-  - It comes of `hypot` as it would of adding the sides' absolute values: when one side is known noise
-    or has copies of both signs, and the other is noise or an exact zero.
+  - It comes of `hypot` when one side is known noise or has copies of both signs, and the other is
+    noise or an exact zero.
   - No other result is known noise, and nor is one that's exact, or one infinity or NaN in every copy.
 - A number has an exponent if it would otherwise end in zeros that may not be its digits, or if it's
   under 1e-6.

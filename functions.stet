@@ -28,10 +28,7 @@ pub fn Number.sqrt(self, label: Str = "") -> Number uses RandomBits {
 pub fn Number.hypot(self, other: Number, label: Str = "") -> Number uses RandomBits {
   rounded = arithmetic.hypotenuse(@copies, other.copies, RandomBits.next())
   var length = derive(self, other, rounded, label)
-
-  // Like a sum of the sides' sizes, a length no longer shows that their signs were in doubt.
-  (width, height) = (@abs(), other.abs())
-  length.set_known_noise(width.stays_noise_with(height) or height.stays_noise_with(width))
+  length.set_known_noise(@spoils_length_with(other) or other.spoils_length_with(self))
   length.finish(wider(self, other).places, label)
 }
 

@@ -34,5 +34,12 @@ inline fn have_both_signs(values: Copies) -> Bool {
 
 // Whether this is known noise, and the other number has no digits to bring to a sum or a choice.
 fn Number.stays_noise_with(self, other: Number) -> Bool {
-  @is_known_noise and (other.is_noise() or other.is_exact_zero())
+  @is_known_noise and other.brings_no_digits()
 }
+
+// The same goes for a hypotenuse, which also hides that a side's copies differ in sign.
+fn Number.spoils_length_with(self, other: Number) -> Bool {
+  (@is_known_noise or have_both_signs(@copies)) and other.brings_no_digits()
+}
+
+fn Number.brings_no_digits(self) -> Bool { @is_noise() or @is_exact_zero() }

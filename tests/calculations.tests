@@ -10,6 +10,7 @@ pub type Operation =
   | times
   | over
   | sqrt
+  | hypot
   | pow
   | exp
   | ln
@@ -38,6 +39,7 @@ pub fn Step.run(self, slots: [Number; 6], label: Str) -> (Number, List<Warning>)
     :times => (a.times(b, label), both)
     :over => (a.over(b, label), both)
     :sqrt => (a.sqrt(label), one)
+    :hypot => (a.hypot(b, label), both)
     :pow => (a.pow(b, label), both)
     :exp => (a.exp(label), one)
     :ln => (a.ln(label), one)
@@ -62,9 +64,9 @@ pub fn Step.run(self, slots: [Number; 6], label: Str) -> (Number, List<Warning>)
   }
 }
 
-pub fn random_step(edit rng: random.Rng) -> Step {
+pub fn random_step(edit rng: random.Rng, operations: [Operation] = Operation.all) -> Step {
   Step {
-    operation: Operation.all[rng.below(Operation.all.size)],
+    operation: operations[rng.below(operations.size)],
     left: rng.below(6),
     right: rng.below(6),
     target: rng.below(6),

@@ -28,6 +28,8 @@ fn should_be_known_noise(step: Step, slots: [Number; 6], found: Number) -> Bool 
     :pow => b.copies.all(x => x > 0.0) and (hides_a or is_known_noise(a))
     :sin | :cos => spans_a_unit(a)
     :plus | :minus => a_lasts or b_lasts
+    :hypot => [a, b].all(side => "{side}" is "noise" | "0")
+      and [a, b].any(side => is_known_noise(side) or has_both_signs(side))
     :min | :max =>
       hides_both or (a_lasts and took_from(found, a)) or (b_lasts and took_from(found, b))
     :choose => {
@@ -70,4 +72,11 @@ test "a result is known noise just when NOTES.md says" (seed: u64) {
 
     slots[step.target] = found
   }
+}
+
+test "infinities of both signs count as both signs in a hypotenuse" {
+  var left = [-F64.infinity(); 8], right = [-F64.infinity(); 8]
+  (left[1], right[1]) = (F64.nan(), F64.infinity())
+  expect is_known_noise(with_copies(left).hypot(with_copies(right)))
+  expect with_copies(right).hypot(exact(0)).report() == "Infinity"
 }

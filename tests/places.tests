@@ -29,7 +29,7 @@ fn source_of(step: Step, slots: [Number; 6], found: Number) -> Slot {
   rules: List<(F64, F64)> = match step.operation {
     :min | :max => [taken, spans, lost]
     :choose => [voted, spans, lost]
-    :plus | :minus => [spans, lost]
+    :plus | :minus | :hypot => [spans, lost]
     :times | :over | :pow => [lost]
     :sqrt | :exp | :ln | :sin | :cos | :atan | :negated | :abs | :after | :spoil => []
   }

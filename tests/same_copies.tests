@@ -1,9 +1,12 @@
 // A caller who has saved a seed expects it to give the same results after an upgrade.
 import doubt { Number, RandomBits, Seeded, exact, parse }
 import random
-import ./calculations { random_step }
+import ./calculations { Operation, random_step }
 
 with RandomBits = Seeded(1)
+
+// The digests were recorded before there was a hypotenuse.
+const recorded_operations = Operation.all.filter(operation => operation is not :hypot)
 
 // Hashes the words that `words_of` gives for each result of 2,000 drawn calculations.
 fn digest_of(words_of: fn(Number) -> List<u64>) -> u64 {
@@ -12,7 +15,7 @@ fn digest_of(words_of: fn(Number) -> List<u64>) -> u64 {
     residual = exact(0.1).plus(exact(0.2)).minus(exact(0.1)).minus(exact(0.2))
     var slots = [exact(0), exact(-1), parse("2.2"), parse("1e80"), residual, residual.abs()]
     for index in 0..10 {
-      step = random_step(edit rng)
+      step = random_step(edit rng, recorded_operations)
       (found, _) = step.run(slots, "step {index}")
       for word in words_of(found) { digest = (digest.rotate_left(7) ^ word) *% 0x100_0000_01b3 }
 
