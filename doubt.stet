@@ -351,6 +351,14 @@ inline fn derive(a: Number, b: Number, rounded: Rounded, label: Str) -> Draft {
     warns_of_noise(a.history, label) or warns_of_noise(b.history, label)
   }
 
+  claim every warning: Warning {
+    if result.history.has(warning) and not a.history.has(warning) and not b.history.has(warning) {
+      (warning.trouble is :underflow and rounded.underflowed) or any i in 0..8 {
+        range_trouble(a.copies[i], b.copies[i], rounded.copies[i]) == warning.trouble
+      }
+    }
+  }
+
   var history = a.history.union(b.history)
   if rounded.underflowed { history.add(:underflow, label) }
   if not rounded.is_finite {

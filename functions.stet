@@ -26,6 +26,39 @@ pub fn Number.sqrt(self, label: Str = "") -> Number uses RandomBits {
 // Returns the square root of the sum of two numbers' squares. Only the length itself can overflow
 // or underflow, and never the squares.
 pub fn Number.hypot(self, other: Number, label: Str = "") -> Number uses RandomBits {
+  claim RandomBits.next.calls.size == 1
+  claim result.descends_from(self, other, label)
+  claim result.has_source(self, label) or result.has_source(other, label)
+  claim if result.is_exact { @is_exact and other.is_exact }
+  claim every i in 0..8 {
+    if rules.evident_length(@copies[i], other.copies[i]) is some(x) {
+      identical(result.copies[i], x)
+    }
+  }
+
+  // A lemma beside that function shows that the sides' order and signs make no difference to it.
+  claim RandomBits.next.calls[0].result is some(bits)
+    and identical(result.copies, arithmetic.hypotenuse(@copies, other.copies, bits).copies)
+
+  // Any warning of its own is for a copy of the length that has left the range of normal floats.
+  claim every warning: Warning {
+    if result.history.has(warning)
+        and not @history.has(warning)
+        and not other.history.has(warning) {
+      any i in 0..8 {
+        @copies[i].is_finite() and other.copies[i].is_finite() and match warning.trouble {
+          :overflow => not result.copies[i].is_finite()
+          :underflow => result.copies[i].abs() < F64.smallest_normal()
+          else => false
+        }
+      }
+    }
+  }
+
+  // A side that doesn't even have a sign can't give a length digits.
+  claim if @is_noise() or @is_exact_zero() { result.gains_no_digits(other, other) }
+  claim if other.is_noise() or other.is_exact_zero() { result.gains_no_digits(self, self) }
+
   rounded = arithmetic.hypotenuse(@copies, other.copies, RandomBits.next())
   var length = derive(self, other, rounded, label)
   length.set_known_noise(@spoils_length_with(other) or other.spoils_length_with(self))

@@ -89,7 +89,29 @@ pub simd fn square_root(a: Copies, bits: u64) -> Rounded {
 
 // This has no vector form, since each copy is scaled by its own exponent.
 pub fn hypotenuse(a: Copies, b: Copies, bits: u64) -> Rounded {
+  claim every k in 0..copy_count {
+    match rules.evident_length(a[k], b[k]) {
+      some(length) => identical(result.copies[k], length)
+      none => not result.copies[k].is_nan()
+    }
+  }
+
+  claim if result.underflowed {
+    any k in 0..copy_count { result.copies[k].abs() < F64.smallest_normal() }
+  }
+
   round(bits, k => bracket.hypotenuse(a[k], b[k]))
+}
+
+pub proof fn same_sides_give_same_copies(a: Copies, b: Copies, c: Copies, d: Copies, bits: u64) {
+  require every k in 0..copy_count { rules.are_same_sides(a[k], b[k], c[k], d[k]) }
+  claim identical(hypotenuse(a, b, bits).copies, hypotenuse(c, d, bits).copies)
+
+  prove every k in 0..copy_count {
+    identical(bracket.hypotenuse(a[k], b[k]), bracket.hypotenuse(c[k], d[k]))
+  } by {
+    bracket.same_sides_have_one_bracket(a[k], b[k], c[k], d[k])
+  }
 }
 
 // With operands in this range, neither a result nor its error can overflow or underflow.

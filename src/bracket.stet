@@ -106,15 +106,25 @@ pub fn square_root(a: F64) -> Bracket {
 }
 
 pub fn hypotenuse(a: F64, b: F64) -> Bracket {
+  claim if rules.evident_length(a, b) is some(length) { identical(result, exactly(length)) }
+
   if a.is_nan() or b.is_nan() { return exactly(F64.nan()) }
 
   (long, short) = (max(a.abs(), b.abs()), min(a.abs(), b.abs()))
   if short == 0.0 or not long.is_finite() { exactly(long) } else { scaled_hypotenuse(long, short) }
 }
 
+pub proof fn same_sides_have_one_bracket(a: F64, b: F64, c: F64, d: F64) {
+  claim if rules.are_same_sides(a, b, c, d) { identical(hypotenuse(a, b), hypotenuse(c, d)) }
+}
+
 // Both sides are finite and positive. They're scaled so that the longer is just under 1. The
 // standard library's `hypot` wouldn't do, since it doesn't promise how near the truth it is.
 fn scaled_hypotenuse(long: F64, short: F64) -> Bracket {
+  claim every end: F64 {
+    if result.offers(end) { not end.is_nan() }
+  }
+
   (x, scale) = long.frexp()
 
   // A side whose square would underflow is too short to sway a rounding, but it still has to make
@@ -124,7 +134,7 @@ fn scaled_hypotenuse(long: F64, short: F64) -> Bracket {
   // The plain formula can miss the nearest float, so one step of Newton's method corrects it.
   rough = (x * x + y * y).sqrt()
   nearest = (rough + excess_of_squares(x, y, rough) / (2.0 * rough)).ldexp(scale)
-  if not nearest.is_finite() { return exactly(nearest) }
+  if not nearest.is_finite() { return exactly(F64.infinity()) }
 
   length = nearest.ldexp(-scale)
   around(nearest, excess_of_squares(x, y, length) / (rough + length), scale)

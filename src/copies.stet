@@ -58,6 +58,9 @@ const coin_masks: [u64; copy_count] = [1, 2, 4, 8, 16, 32, 0, 0]
 pub fn round(bits: u64, bracket_of: pure fn(Index) -> Bracket) -> Rounded {
   claim every i in 0..copy_count { bracket_of(i).offers(result.copies[i]) }
 
+  // The copies depend on nothing but the bits and the brackets.
+  claim identical(result.copies, choose_copies(bits, all_brackets(bracket_of)))
+
   // A copy that needs no rounding is left alone, whatever happens to the others.
   claim every i in 0..copy_count {
     if identical(bracket_of(i).below, bracket_of(i).above) {
@@ -78,10 +81,11 @@ pub fn round(bits: u64, bracket_of: pure fn(Index) -> Bracket) -> Rounded {
 
   claim result.is_finite == every i in 0..copy_count { result.copies[i].is_finite() }
   claim result.is_exact == (result.is_finite and not rounds)
+  claim result.underflowed == any i in 0..copy_count {
+    bracket_of(i).below < bracket_of(i).above and result.copies[i].abs() < F64.smallest_normal()
+  }
 
-  var brackets = [bracket.exactly(0.0); copy_count]
-  for index in 0..copy_count { brackets[index] = bracket_of(index) }
-
+  brackets = all_brackets(bracket_of)
   copies = choose_copies(bits, brackets)
   var is_exact = true, is_finite = true, underflowed = false
   for index, ends in brackets {
@@ -93,6 +97,14 @@ pub fn round(bits: u64, bracket_of: pure fn(Index) -> Bracket) -> Rounded {
   }
 
   Rounded { copies, is_exact: is_exact and is_finite, is_finite, underflowed }
+}
+
+inline fn all_brackets(bracket_of: pure fn(Index) -> Bracket) -> [Bracket; copy_count] {
+  claim every i in 0..copy_count { identical(result[i], bracket_of(i)) }
+
+  var brackets = [bracket.exactly(0.0); copy_count]
+  for index in 0..copy_count { brackets[index] = bracket_of(index) }
+  brackets
 }
 
 fn choose_copies(bits: u64, brackets: [Bracket; copy_count]) -> Copies {

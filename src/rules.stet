@@ -58,3 +58,17 @@ pub spec fn is_beside(x: F64, plain: F64) -> Bool {
     or x == plain.nextafter(F64.infinity())
     or x == plain.nextafter(-F64.infinity())
 }
+
+// Returns a hypotenuse that takes no arithmetic, since a side is NaN, infinite or zero.
+pub spec fn evident_length(a: F64, b: F64) -> F64? {
+  if a.is_nan() or b.is_nan() { return F64.nan() }
+  if not a.is_finite() or not b.is_finite() { return F64.infinity() }
+  if a == 0.0 { b.abs() } else if b == 0.0 { a.abs() } else { none }
+}
+
+// Whether a and b are c and d, apart from their order and their signs.
+pub spec fn are_same_sides(a: F64, b: F64, c: F64, d: F64) -> Bool {
+  (are_same_size(a, c) and are_same_size(b, d)) or (are_same_size(a, d) and are_same_size(b, c))
+}
+
+spec fn are_same_size(a: F64, b: F64) -> Bool { identical(a, b) or identical(a, -b) }
