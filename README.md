@@ -34,7 +34,7 @@ demo/main.stet shows more, beside what plain floats give.
 |-|-|
 | Provide the bits | `with RandomBits = Seeded(seed)`, or a provider of your own with `next() -> u64` |
 | Make a number | `exact(0.5)` takes a float as it is. `parse("0.1")` reads a decimal, and rounds it at random |
-| Calculate | `plus`, `minus`, `times`, `over`, `negated`, `abs`, `min`, `max`, `sqrt`, `pow`, `exp`, `ln`, `sin`, `cos`, `atan` |
+| Calculate | `plus`, `minus`, `times`, `over`, `negated`, `abs`, `min`, `max`, `sqrt`, `hypot`, `pow`, `exp`, `ln`, `sin`, `cos`, `atan` |
 | Read a number | `"{x}"`, `report()`, `digits()`, `is_noise()`, `warnings()`, `value()`, `copies`, `is_exact` |
 | Find where digits were lost | `explanation()`, or `losses()` for a list of `Loss { place, count }`. `in_stage(name)` names the losses that have no label |
 | Compare | `less_than`, `at_most`, `equals`, `at_least` and `greater_than` return a `Verdict` |
@@ -43,6 +43,11 @@ demo/main.stet shows more, beside what plain floats give.
 An operation that can cause trouble takes a label as its last argument. Use labels for places in your
 code, and not for passes of a loop, since an operation slows down with each distinct warning that it
 carries. NOTES.md says what raises each warning.
+
+`a.hypot(b)` is the hypotenuse, or the square root of a·a + b·b, rounded once. Written out, that
+formula overflows for the sides 1e200 and 2e200, and gives noise for 1e-200 and 2e-200. `hypot` gives
+`2.23606797749979e200` and `2.23606797749979e-200`, and only warns if the length itself overflows or
+underflows.
 
 ## Where the digits were lost
 Warnings don't say which line to rewrite: a result can have one and be right, or lose many digits with
@@ -69,9 +74,9 @@ Console.print(repaired.explanation())  // 0.000100000001000000
 
 Places are a guide, with two limits:
 - **Where both operands brought error, only one is blamed.** A result inherits places from one operand,
-  its *source*. That's mostly the one whose copies span more for a sum, and the one with fewer digits
-  for a product (NOTES.md has the rule). A number with `5 in left` plus an equal one with `5 in right`
-  has just `5 in left`, so look again after each repair.
+  its *source*. That's mostly the one whose copies span more for a sum or a hypotenuse, and the one
+  with fewer digits for a product (NOTES.md has the rule). A number with `5 in left` plus an equal one
+  with `5 in right` has just `5 in left`, so look again after each repair.
 - **A place can be charged one digit for a slight loss** that happened to cross a boundary.
   `parse("100.15").minus(exact(100), "change").minus(exact(0.01), "fee")` has `2 in change, 1 in fee`,
   though the fee made the relative error only 7% larger.
@@ -101,13 +106,15 @@ when the last digits matter.
 angle whose copies span a radian. Such *known noise* stays noise when it's scaled, rooted or added to
 other noise, by the rule in NOTES.md. But its sum, `min`, `max` or choice with a nonzero number that
 has digits is judged by the copies again, so a larger number can get wrong digits too. So can the
-cosine of noise that spans less than a radian. These keep their warnings, and print:
+cosine of noise that spans less than a radian, and a hypotenuse of noise and a nonzero side that has
+digits. These keep their warnings, and print:
 
 | Calculation | Truth | Prints |
 |-|-|-|
 | `size.plus(exact(1e-40))` | 1e-40 | `2.77555756156289e-17` |
 | `size.plus(exact(1e-10))` | 1e-10 | `1.00000027755576e-10` |
 | `size.min(exact(1))` | 0 | `2.77555756156289e-17` |
+| `d.hypot(exact(1e-40))` | 1e-40 | `2.77555756156289e-17` |
 | `parse("1e80").sin().plus(exact(1))` | 0.943 | `1.9` |
 | `d.times(exact(9007199254740992)).cos()` | 1 | `0.968912421710645` |
 
@@ -127,7 +134,8 @@ one of 61, which the answer picks. If two results get the same one, their drifts
 difference or a ratio, and a long loop of those may print wrong last digits.
 
 Arithmetic takes about 65 ns an operation on a server with AVX-512 (bench/main.stet). About a third of
-that is for places, however long the calculation has run.
+that is for places, however long the calculation has run. `hypot` isn't vector code, and takes about
+540 ns, where the written-out formula takes 190.
 
 ## What's proved
 These hold for any operands and any bits. "Arithmetic" is `plus`, `minus`, `times`, `over` and
@@ -193,6 +201,16 @@ remainder (src/rules.stet). That this means what it should is tested against fra
   digits or warning.
 - A number keeps at most 15 labels for its places.
 
+**Hypotenuses**
+- For the same bits, swapping the sides of `hypot` or changing the sign of either changes no copy. It
+  draws one word of bits, and is only exact if both sides are.
+- A copy is NaN just if either side's is. Otherwise it's positive infinity if either side's is
+  infinite, and the size of the other side's if one is zero.
+- It adds no warning but `overflow`, where finite sides gave an infinite copy, and `underflow`, where a
+  copy of the length is under the smallest normal float. That those copies, or any others, are next to
+  the true length is only tested.
+- It has no digits if one side has copies of both signs, and the other is noise or an exact zero.
+
 No index or sum in the package's own code can panic. It has seven explicit panics, in reading and
 writing decimals, for cases that should be impossible. The compiler checks that an operation has no
 input but its arguments and `RandomBits`, so the same bits give the same copies.
@@ -205,7 +223,11 @@ input but its arguments and `RandomBits`, so the same bits give the same copies.
   Arithmetic is compared with exact fractions copy by copy, on random floats and at the edges of the
   range, with copies that are equal and copies that differ. The vector code is also tested to give
   the same copies as the plain code.
-- That the six functions' copies enclose the truth and include the float nearest to it, so that the
+- That `hypot` leaves an exact length alone, and rounds any other to the floats on either side of it,
+  so that its copies differ. So it's only tested that no copy is negative, and that a true length from
+  1e-307 to 1.79e308 adds no warning. It's compared with exact fractions copy by copy, on random sides,
+  Pythagorean triples and near misses, and at the edges of the range.
+ the truth and include the float nearest to it, so that the
   size of their error is noise. That rests on the standard library's being less than one float from
   the truth, which it documents for all but `atan`. All six are compared with power series on big
   integers, which don't use the library's versions.

@@ -20,6 +20,8 @@ fn main() {
     measure("times", third, x => x.times(factor))
     measure("over", third, x => x.over(factor))
     measure("plus and sqrt", third, x => x.plus(third).sqrt())
+    measure("hypot", third, x => x.hypot(third))
+    measure("hypot, written out", third, x => x.times(x).plus(third.times(third)).sqrt())
     measure("cos", third, x => x.cos())
     measure("compare and choose", third, x => x.less_than(factor).choose(x, factor))
     measure("plus, with warnings", troubled, x => x.plus(troubled))
