@@ -36,7 +36,7 @@ pub fn Number.hypot(self, other: Number, label: Str = "") -> Number uses RandomB
     }
   }
 
-  // A lemma beside that function shows that the sides' order and signs make no difference to it.
+  // With `arithmetic.same_sides_give_same_copies`, this shows that order and signs change no copy.
   claim RandomBits.next.calls[0].result is some(bits)
     and identical(result.copies, arithmetic.hypotenuse(@copies, other.copies, bits).copies)
 
