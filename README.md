@@ -139,7 +139,14 @@ that is for places, however long the calculation has run. `hypot` isn't vector c
 
 ## What's proved
 These hold for any operands and any bits. "Arithmetic" is `plus`, `minus`, `times`, `over` and
-`sqrt`, and "the six functions" are `pow`, `exp`, `ln`, `sin`, `cos` and `atan`.
+`sqrt`, and "the six functions" are `pow`, `exp`, `ln`, `sin`, `cos` and `atan`. An "exact number" is one
+whose `is_exact` is true.
+
+Two gaps run through these rules:
+- **Noticing that a result needs rounding is only tested,** for arithmetic, `parse`, `hypot` and `pow`.
+  The proofs would allow such a result to be marked `is_exact`.
+- **What's printed is only tested.** The proofs are about `copies`, `digits()`, `warnings()` and the
+  like, and none says that a rounded number's digits are the true ones.
 
 **Exact results**
 - An exact number's copies are all equal and finite, however it was made. `value()` returns that
@@ -150,8 +157,8 @@ These hold for any operands and any bits. "Arithmetic" is `plus`, `minus`, `time
 - In both cases, if the operands were exact numbers then so is the result.
 - `exp`, `sin`, `cos` and `atan` give an exact result for an exact 0, and `ln` does for an exact 1.
   They give one for nothing else.
-- Arithmetic and the six functions never make an exact number from one that isn't, except as an exact
-  zero times it, over it if it isn't noise, or to its power as follows.
+- If an operand of arithmetic or the six functions isn't exact, nor is the result. The exceptions are
+  an exact zero times a number, over one that isn't noise, or to a power as in the next rule.
 - An exact zero to a positive power that has a digit is an exact zero. That proof takes the standard
   library's answer to be finite, which is only tested.
 - `min` and `max` are exact just when both numbers are, or an exact one beats every copy of the other.
@@ -161,11 +168,13 @@ remainder (src/rules.stet). That this means what it should is tested against fra
 
 **Which copies you get**
 - Each copy from arithmetic or `parse` is what plain floats give, or a float next to that. If the
-  operands are exact and plain floats give a finite result, either it's exact or its copies differ.
+  operands are exact and plain floats give a finite result, its copies differ unless it's marked
+  `is_exact`.
 - For finite arguments, each copy from the six functions is the standard library's answer for that
-  copy's own arguments, or a float next to it, unless it's an exact case. The answer is first held to
-  the function's range. With exact arguments other than zero and a finite answer, a rounded result
-  has that answer in one copy and not in all.
+  copy's own arguments, or a float next to it. The answer is first held to the function's range, such
+  as -1 to 1. This leaves out the exact results above, and any power that `pow` takes for exact.
+- When one of the six functions rounds a finite answer for exact, nonzero arguments, at least one copy
+  is the library's answer, and at least one isn't.
 - `exact` gives eight of its float, and `negated` and `abs` change only each copy's sign. `min` and
   `max` give the lesser or greater of each pair of copies, or NaN if either is. `choose` follows each
   copy's vote, and `after` changes no copy.
@@ -187,7 +196,8 @@ remainder (src/rules.stet). That this means what it should is tested against fra
 - If every operand has copies of both signs, the result of `abs`, `times`, `min`, `max` or `choose`
   has no digits. Nor has a power of such a number whose exponent is above zero in every copy.
 - The size of noise is noise, unless its copies are all infinite.
-- A sine or cosine that adds a warning of a function of noise has no digits.
+- A sine or cosine that adds the warning "function of noise" has no digits. That an angle whose copies
+  span a radian gets that warning is only tested.
 - Noise has no digits, and an infinity or a NaN that every copy has is never noise.
 
 **Losses**
@@ -206,10 +216,13 @@ remainder (src/rules.stet). That this means what it should is tested against fra
   draws one word of bits, and is only exact if both sides are.
 - A copy is NaN just if either side's is. Otherwise it's positive infinity if either side's is
   infinite, and the size of the other side's if one is zero.
-- It adds no warning but `overflow`, where finite sides gave an infinite copy, and `underflow`, where a
-  copy of the length is under the smallest normal float. That those copies, or any others, are next to
-  the true length is only tested.
+- It adds `overflow` only if finite sides gave an infinite copy, `underflow` only if a copy of the length
+  is under the smallest normal float, and no other warning. That it warns when it should is
+  only tested.
 - It has no digits if one side has copies of both signs, and the other is noise or an exact zero.
+
+For finite, nonzero sides, the length's value is only tested. That includes its never being negative,
+and its not overflowing or underflowing just because the squares would.
 
 No index or sum in the package's own code can panic. It has seven explicit panics, in reading and
 writing decimals, for cases that should be impossible. The compiler checks that an operation has no
@@ -227,11 +240,12 @@ input but its arguments and `RandomBits`, so the same bits give the same copies.
   so that its copies differ. So it's only tested that no copy is negative, and that a true length from
   1e-307 to 1.79e308 adds no warning. It's compared with exact fractions copy by copy, on random sides,
   Pythagorean triples and near misses, and at the edges of the range.
- the truth and include the float nearest to it, so that the
+- That the six functions' copies enclose the truth and include the float nearest to it, so that the
   size of their error is noise. That rests on the standard library's being less than one float from
   the truth, which it documents for all but `atan`. All six are compared with power series on big
   integers, which don't use the library's versions.
-- That a loop which repeats one of the six functions prints only true digits.
+- That a loop which repeats one of the six functions on one argument prints only true digits. With two
+  arguments it may not, as "How far to trust it" says.
 - Just which results are known noise, on drawn calculations.
 - Which operand is the source, each place's own count and the order of equal counts, against a plain
   model on drawn calculations. And the text of explanations, and the examples of places above.
