@@ -5,17 +5,17 @@ import ./calculations { Operation, random_step }
 
 with RandomBits = Seeded(1)
 
-// The digests were recorded before there was a hypotenuse.
+// The last two digests were recorded before there was a hypotenuse.
 const recorded_operations = Operation.all.filter(operation => operation is not :hypot)
 
 // Hashes the words that `words_of` gives for each result of 2,000 drawn calculations.
-fn digest_of(words_of: fn(Number) -> List<u64>) -> u64 {
+fn digest_of(operations: [Operation], words_of: fn(Number) -> List<u64>) -> u64 {
   var rng = random.new(1), digest: u64 = 0
   for _ in 0..2000 {
     residual = exact(0.1).plus(exact(0.2)).minus(exact(0.1)).minus(exact(0.2))
     var slots = [exact(0), exact(-1), parse("2.2"), parse("1e80"), residual, residual.abs()]
     for index in 0..10 {
-      step = random_step(edit rng, recorded_operations)
+      step = random_step(edit rng, operations)
       (found, _) = step.run(slots, "step {index}")
       for word in words_of(found) { digest = (digest.rotate_left(7) ^ word) *% 0x100_0000_01b3 }
 
@@ -26,11 +26,20 @@ fn digest_of(words_of: fn(Number) -> List<u64>) -> u64 {
   digest
 }
 
+fn bits_of(number: Number) -> List<u64> { number.copies.map(x => x.bits()) }
+
+test "arithmetic, hypotenuses and decimals give the copies that were recorded" {
+  expect digest_of([:plus, :minus, :times, :over, :sqrt, :hypot], bits_of) == 6380597683398810214
+}
+
 test "drawn calculations give the copies that were recorded" {
-  expect digest_of(number => number.copies.map(x => x.bits())) == 15444461831327140231
+  expect digest_of(recorded_operations, bits_of) == 15444461831327140231
 }
 
 test "drawn calculations give the digits and reports that were recorded" {
-  digest = digest_of(number => "{number.digits()} {number.report()}".bytes.map(byte => u64(byte)))
+  digest = digest_of(
+    recorded_operations,
+    number => "{number.digits()} {number.report()}".bytes.map(byte => u64(byte)),
+  )
   expect digest == 3226447778123233869
 }
