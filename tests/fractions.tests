@@ -121,3 +121,9 @@ pub fn read_printed(text: Str) -> (Fraction, Fraction, Int) {
   unit = Fraction { numerator: ten.pow(max(exponent, 0)), denominator: ten.pow(max(-exponent, 0)) }
   (Fraction.of(F64(figures)).times(unit), unit, "{figures.abs()}".size)
 }
+
+// Whether a printed number is within one unit, in its last digit, of a decimal.
+pub fn is_right(text: Str, truth: Str) -> Bool {
+  (printed, unit, _) = read_printed(text)
+  printed.minus(read_printed(truth).0).over(unit).to_float().abs() <= 1.0
+}

@@ -1,0 +1,47 @@
+// Running maximums and minimums, which meet the same close call again and again.
+import doubt { Number, RandomBits, Seeded, exact, parse }
+import ./fractions { is_right }
+
+// Returns the running maximum and minimum.
+fn extremes_of(readings: [Number]) -> (Number, Number) {
+  var high = readings[0], low = readings[0]
+  for reading in readings[1..] { (high, low) = (high.max(reading), low.min(reading)) }
+  (high, low)
+}
+
+test "the extremes of equal readings don't differ" (seed: u64) with RandomBits = Seeded(seed) {
+  (high, low) = extremes_of(List.filled_by(51, _ => parse("100.37")))
+  expect high.greater_than(low).answer() is not :yes
+  expect "{high.minus(low)}" == "noise"
+
+  change = high.minus(exact(100))
+  expect is_right("{change}", "0.37") and change.digits() >= 12
+}
+
+test "the range of ordinary readings is right" (seed: u64) with RandomBits = Seeded(seed) {
+  (high, low) = extremes_of(List.filled_by(1000, index => parse("100.{21 + index % 17}")))
+  range = high.minus(low)
+  expect is_right("{range}", "0.16") and range.digits() >= 11 and range.warnings().is_empty()
+}
+
+test "the worst residual is noise" (seed: u64) with RandomBits = Seeded(seed) {
+  var of_thirds = exact(0), of_roots = exact(0)
+  for n in 1..=1000 {
+    x = exact(F64(n))
+    of_thirds = of_thirds.max(x.over(exact(3)).times(exact(3)).minus(x))
+    of_roots = of_roots.max(x.sqrt().minus(exact(F64(n).sqrt())).abs())
+  }
+
+  expect "{of_thirds}" == "noise"
+  expect "{of_roots}" == "noise"
+}
+
+test "a clear winner keeps its copies, and an exact bound holds" (seed: u64)
+    with RandomBits = Seeded(seed) {
+  winner = parse("100.37")
+  larger = winner.max(parse("100.21"))
+  expect larger.copies == winner.copies and larger.report() == "100.370000000000"
+
+  held = exact(0.1).plus(exact(0.2)).minus(exact(0.1)).minus(exact(0.2)).max(exact(0))
+  expect held.copies.all(x => x >= 0.0) and held.sqrt().copies.all(x => not x.is_nan())
+}
