@@ -125,6 +125,7 @@ pub fn Number.after(self, verdict: Verdict) -> Number {
 // But an exact number only stays exact if it beats a rounded one in every copy. A copy that ties
 // may have been rounded there from the other side.
 pub fn Number.min(self, other: Number) -> Number {
+  claim result.keeps_doubt_of(self, other, (a, b) => min(a, b))
   claim result.has_source(self, "") or result.has_source(other, "")
   claim result.gains_no_digits(self, other)
   claim result.has_just(@history, other.history)
@@ -143,6 +144,7 @@ pub fn Number.min(self, other: Number) -> Number {
 }
 
 pub fn Number.max(self, other: Number) -> Number {
+  claim result.keeps_doubt_of(self, other, (a, b) => max(a, b))
   claim result.has_source(self, "") or result.has_source(other, "")
   claim result.gains_no_digits(self, other)
   claim result.has_just(@history, other.history)
@@ -158,6 +160,15 @@ pub fn Number.max(self, other: Number) -> Number {
       or (other.is_exact and @is_below(other)))
 
   extreme(self, other, (a, b) => a >= b or a.is_nan())
+}
+
+// Each number's truth may be anywhere from its lowest copy to its highest. So an extreme's copies
+// span just the values that its own truth may have.
+spec fn Number.keeps_doubt_of(self, a: Number, b: Number, pick: pure fn(F64, F64) -> F64) -> Bool {
+  if not a.extent.low.is_nan() and not b.extent.low.is_nan() {
+    @extent.low == pick(a.extent.low, b.extent.low)
+      and @extent.high == pick(a.extent.high, b.extent.high)
+  }
 }
 
 spec fn Number.is_below(self, other: Number) -> Bool {

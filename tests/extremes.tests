@@ -1,5 +1,6 @@
 // Running maximums and minimums, which meet the same close call again and again.
 import doubt { Number, RandomBits, Seeded, exact, parse }
+import random
 import ./fractions { is_right }
 
 // Returns the running maximum and minimum.
@@ -44,4 +45,32 @@ test "a clear winner keeps its copies, and an exact bound holds" (seed: u64)
 
   held = exact(0.1).plus(exact(0.2)).minus(exact(0.1)).minus(exact(0.2)).max(exact(0))
   expect held.copies.all(x => x >= 0.0) and held.sqrt().copies.all(x => not x.is_nan())
+}
+
+// Combines the numbers in any order and grouping, as a loop or a tournament might.
+fn combine(
+  take rest: List<Number>,
+  edit rng: random.Rng,
+  pick: fn(Number, Number) -> Number,
+) -> Number {
+  while rest.size > 1 {
+    removed = rest.swap_remove(rng.below(rest.size))
+    index = rng.below(rest.size)
+    rest[index] = pick(rest[index], removed)
+  }
+
+  rest[0]
+}
+
+test "however often a decimal is read, its extremes are as one reading" (seed: u64)
+    with RandomBits = Seeded(seed) {
+  var rng = random.new(seed)
+  drawn = List.filled_by(3, _ => "{rng.between(-9999, 9999)}e{rng.between(-330, 300)}")
+  for text in drawn + ["0.5", "-1e-400", "1.7976931348623158e308"] {
+    readings = List.filled_by(rng.between(1, 60), _ => parse(text))
+    high = combine(readings, edit rng, (a, b) => a.max(b))
+    low = combine(readings, edit rng, (a, b) => a.min(b))
+    expect high.greater_than(low).answer() is not :yes and high.less_than(low).answer() is not :yes
+    expect "{high}" == "{readings[0]}" and "{low}" == "{readings[0]}"
+  }
 }
