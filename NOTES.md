@@ -29,6 +29,9 @@
 15. No copy of a hypotenuse is negative. For the same bits, swapping its sides or changing the sign of
     either changes no copy.
 16. Where every copy's true length is between 1e-307 and 1.79e308, a hypotenuse adds no warning.
+17. However many times one decimal is read, the maximum of those readings is never firmly greater than
+    their minimum.
+18. No copy of a maximum with an exact bound is below that bound, and likewise for a minimum.
 
 ## Other rules
 - A warning has a kind, and the label that the caller gave the operation, if any.
@@ -52,7 +55,8 @@
   its `value()` and its votes are those of any other number.
   - It comes of `abs`, `times`, `min`, `max` or `choose` when every operand has copies of both signs
     and the result doesn't, and of a positive power of such a base likewise. A zero has neither sign.
-    A power is positive if every copy of its exponent is above zero.
+    A power is positive if every copy of its exponent is above zero. For `min` and `max`, the result
+    here is the winner of each pair of copies.
   - It also comes of a sine, a cosine or a negative number's power that warns because its argument's
     copies span 1 or more.
   - It lasts through `negated`, `abs`, `sqrt`, `after` and a positive power, as either factor, and as
@@ -76,6 +80,11 @@
 - `majority()` gives a tie to the first copy.
 - `min` and `max` never warn, and give NaN if either number is NaN. Of an exact number and a rounded
   one, the result is exact only if the exact one wins in every copy, with no tie.
+- In `max`, each copy chooses the greater of its pair, and takes it, except in a *close call*. That's
+  where some copy chooses each number, and neither has a NaN or copies that are all equal. There the
+  number whose lowest copy is greater (or else the first) keeps every copy that's so low. But the first
+  of the highest winners always stands, and if that leaves no low copy, the next copy (after the last,
+  the first) becomes one. `min` mirrors this.
 - A warning is listed once for each kind and label. The kinds are:
   - `cancellation`: an inexact sum or difference of two numbers that aren't noise has a copy under
     1/10,000 of its first term's, or has one under a tenth of it and is noise.

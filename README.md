@@ -92,6 +92,7 @@ when two close numbers that were rounded alike are subtracted. These rates are f
 | Calculation | Truth | On a rare seed, prints | Rate |
 |-|-|-|-|
 | `parse("100.37").minus(parse("100.21"))` | 0.16 | `0.159999999999997`, with no warning | 1 in 280 |
+| The same, where each is the maximum of ten readings | 0.16 | `0.159999999999997`, with no warning | 1 in 130 |
 | `exact(1.002).exp().minus(exact(1).exp())` | 0.00544200384676370 | `0.00544200384676374`, with no warning | 1 in 480 |
 
 For other pairs of exponentials, the rate is from about 1 in 350 to 1 in 5,000.
@@ -121,6 +122,19 @@ digits. These keep their warnings, and print:
 **A close comparison can be firm by chance,** and far more often than copies coincide, since copies
 that tie vote with one side. `parse("0.1").greater_than(parse("0.09999999999999999999"))` is `no`,
 with no warning, on 1 seed in 10. Where a close call matters, also ask if the difference `is_noise()`.
+
+**A running extreme picks out the luckiest roundings.** A maximum's copies span from the greater of
+its numbers' lowest copies to the greater of their highest, so any number of readings of one decimal
+keep the doubt of one. But results of several roundings vary. Of 51 results of
+`parse("100.37").times(parse("1.8")).plus(exact(32))`, the maximum is firmly greater than the minimum on
+about 1 seed in 4. Their difference is nearly always noise, so ask that.
+
+**In a close call, a maximum or minimum doesn't follow every copy.** To keep its doubt, it leaves some
+copies at the loser's value. So `a.max(b).at_least(b)` can be `unstable`, and `d.max(d.negated())` has
+a negative copy, where `d.abs()` and `d.max(exact(0))` have none. It can also have just the copies of
+the number that's truly the smaller. If `a` and `b` are the decimals 1000.11 and 1000.110000000000006,
+each less 1000, then `a.max(b).over(a)` prints `1.00000000000000` for 1.00000000000005, with no warning,
+on 2 seeds in 3.
 
 **Digits that follow a division by noise may all be wrong,** on any seed, since the true divisor may
 be far nearer to zero than any copy is. Don't trust a number that has that warning.
@@ -175,9 +189,14 @@ remainder (src/rules.stet). That this means what it should is tested against fra
   as -1 to 1. This leaves out the exact results above, and any power that `pow` takes for exact.
 - When one of the six functions rounds a finite answer for exact, nonzero arguments, at least one copy
   is the library's answer, and at least one isn't.
-- `exact` gives eight of its float, and `negated` and `abs` change only each copy's sign. `min` and
-  `max` give the lesser or greater of each pair of copies, or NaN if either is. `choose` follows each
-  copy's vote, and `after` changes no copy.
+- `exact` gives eight of its float, and `negated` and `abs` change only each copy's sign. `choose`
+  follows each copy's vote, and `after` changes no copy.
+- `max` gives the greater of each pair of copies, or NaN if either is, except in a close call: where
+  neither number wins in every copy, has a NaN, or has copies that are all equal. There each copy is
+  still one of either number's. Unless there's a NaN, its lowest copy is the greater of their lowest,
+  and its highest the greater of their highest. No copy is below an exact bound. `min` mirrors all this.
+- However many times a loop reads one decimal, its running maximum is never firmly greater than its
+  running minimum.
 - Arithmetic, the six functions and a `parse` that succeeds each draw one word of bits, and a `parse`
   that fails draws none.
 
@@ -249,7 +268,8 @@ input but its arguments and `RandomBits`, so the same bits give the same copies.
 - Just which results are known noise, on drawn calculations.
 - Which operand is the source, each place's own count and the order of equal counts, against a plain
   model on drawn calculations. And the text of explanations, and the examples of places above.
-- That drawn calculations give the copies, digits and reports that they did before numbers had places.
+- Which copies keep the loser's value in a close call, and that the range of a long run is right.
+- That drawn calculations give the copies, digits and reports that were recorded for them.
 - How many digits a number has, and that every copy is within one unit of the last digit printed.
 - That the weighted copies are right on average, the table of rates above (on 100,000 seeds), and an
   example of each limit in bold that follows it.

@@ -104,7 +104,7 @@ pub fn Verdict.choose(self, if_yes: Number, if_no: Number) -> Number {
   var chosen = select(@votes, if_yes, if_no)
   chosen.history = chosen.history.union(@history)
   chosen.set_known_noise(
-    chosen.hides_signs_of(if_yes, if_no)
+    are_signs_hidden(chosen.copies, if_yes, if_no)
       or (if_yes.stays_noise_with(if_no) and @votes.has(true))
       or (if_no.stays_noise_with(if_yes) and @votes.has(false))
   )
@@ -125,50 +125,64 @@ pub fn Number.after(self, verdict: Verdict) -> Number {
 // But an exact number only stays exact if it beats a rounded one in every copy. A copy that ties
 // may have been rounded there from the other side.
 pub fn Number.min(self, other: Number) -> Number {
-  claim result.keeps_doubt_of(self, other, (a, b) => min(a, b))
+  claim Extreme.least.keeps_doubt(result.extent, @extent, other.extent)
   claim result.has_source(self, "") or result.has_source(other, "")
   claim result.gains_no_digits(self, other)
   claim result.has_just(@history, other.history)
-  claim every i in 0..8 {
+  claim @is_close_call_with(other) or every i in 0..8 {
     (x, a, b) = (result.copies[i], @copies[i], other.copies[i])
     (identical(x, a) or identical(x, b))
       and if a.is_nan() or b.is_nan() { x.is_nan() } else { x <= a and x <= b }
   }
+
+  claim every i in 0..8 {
+    @copies.has(result.copies[i]) or other.copies.has(result.copies[i]) or result.copies[i].is_nan()
+  }
+
+  // An exact bound holds for every copy.
+  claim if @is_exact { not result.copies.any(x => x > @copies[0]) }
+  claim if other.is_exact { not result.copies.any(x => x > other.copies[0]) }
 
   claim result.is_exact
     == ((@is_exact and other.is_exact)
       or (@is_exact and @is_below(other))
       or (other.is_exact and other.is_below(self)))
 
-  extreme(self, other, (a, b) => a <= b or a.is_nan())
+  extreme(self, other, :least)
 }
 
 pub fn Number.max(self, other: Number) -> Number {
-  claim result.keeps_doubt_of(self, other, (a, b) => max(a, b))
+  claim Extreme.greatest.keeps_doubt(result.extent, @extent, other.extent)
   claim result.has_source(self, "") or result.has_source(other, "")
   claim result.gains_no_digits(self, other)
   claim result.has_just(@history, other.history)
-  claim every i in 0..8 {
+  claim @is_close_call_with(other) or every i in 0..8 {
     (x, a, b) = (result.copies[i], @copies[i], other.copies[i])
     (identical(x, a) or identical(x, b))
       and if a.is_nan() or b.is_nan() { x.is_nan() } else { x >= a and x >= b }
   }
+
+  claim every i in 0..8 {
+    @copies.has(result.copies[i]) or other.copies.has(result.copies[i]) or result.copies[i].is_nan()
+  }
+
+  // An exact bound holds for every copy.
+  claim if @is_exact { not result.copies.any(x => x < @copies[0]) }
+  claim if other.is_exact { not result.copies.any(x => x < other.copies[0]) }
 
   claim result.is_exact
     == ((@is_exact and other.is_exact)
       or (@is_exact and other.is_below(self))
       or (other.is_exact and @is_below(other)))
 
-  extreme(self, other, (a, b) => a >= b or a.is_nan())
+  extreme(self, other, :greatest)
 }
 
-// Each number's truth may be anywhere from its lowest copy to its highest. So an extreme's copies
-// span just the values that its own truth may have.
-spec fn Number.keeps_doubt_of(self, a: Number, b: Number, pick: pure fn(F64, F64) -> F64) -> Bool {
-  if not a.extent.low.is_nan() and not b.extent.low.is_nan() {
-    @extent.low == pick(a.extent.low, b.extent.low)
-      and @extent.high == pick(a.extent.high, b.extent.high)
-  }
+spec fn Number.is_close_call_with(self, other: Number) -> Bool {
+  @extent.low < @extent.high
+    and other.extent.low < other.extent.high
+    and not @is_below(other)
+    and not other.is_below(self)
 }
 
 spec fn Number.is_below(self, other: Number) -> Bool {
@@ -194,20 +208,17 @@ fn compare(a: Number, b: Number, label: Str, holds: pure fn(F64, F64) -> Bool) -
   Verdict { votes, history, place: label }
 }
 
-fn extreme(a: Number, b: Number, keeps_first: pure fn(F64, F64) -> Bool) -> Number {
-  chosen = select(vote(a, b, keeps_first), a, b)
-  has_tie = vote(a, b, (x, y) => x == y).has(true)
+inline fn extreme(a: Number, b: Number, wanted: Extreme) -> Number {
+  is_a_chosen = wanted.chooses(a.copies, b.copies)
+  is_b_chosen = wanted.chooses(b.copies, a.copies)
   var found = Draft {
-    copies: chosen.copies,
-    is_exact: if has_tie { a.is_exact and b.is_exact } else { chosen.is_exact },
+    copies: wanted.settle(a.copies, a.extent, b.copies, b.extent),
+    is_exact: (a.is_exact or not is_a_chosen) and (b.is_exact or not is_b_chosen),
     history: a.history.union(b.history),
   }
 
-  // A copy that ties has chosen both numbers, so that their order doesn't matter.
-  is_a_chosen = vote(a, b, keeps_first).has(true)
-  is_b_chosen = vote(b, a, keeps_first).has(true)
   found.set_known_noise(
-    found.hides_signs_of(a, b)
+    are_signs_hidden(wanted.winners(a.copies, b.copies), a, b)
       or (a.stays_noise_with(b) and is_a_chosen)
       or (b.stays_noise_with(a) and is_b_chosen)
   )

@@ -17,6 +17,7 @@ import ./src/copies { Copies, Index, Rounded, copy_count }
 import ./src/decimal_text
 import ./src/digits { Extent }
 import ./src/elementary
+import ./src/extremes { Extreme }
 import ./src/places { Places }
 import ./src/rules
 import ./src/warnings { Warnings }
@@ -88,6 +89,7 @@ pub fn parse(text: Str, label: Str = "") -> Number fails BadDecimal uses RandomB
   }
 
   claim fails == (text.to_float() is none)
+  claim if succeeds { result.spans_decimal(text) }
   claim if succeeds and text.to_float() is some(plain) { result.stays_near(_ => plain, true) }
   claim if succeeds {
     every warning: Warning {
@@ -96,7 +98,12 @@ pub fn parse(text: Str, label: Str = "") -> Number fails BadDecimal uses RandomB
   }
 
   ends = decimal_text.read(text) else fail BadDecimal { text }
+  prove ends.below <= ends.above
+  prove ends.below <= ends.below.nextafter(ends.above) <= ends.above
   rounded = copies.round(RandomBits.next(), _ => ends)
+  prove every i in 0..8 { ends.below <= rounded.copies[i] <= ends.above }
+  prove rounded.copies.has(ends.below) and rounded.copies.has(ends.above)
+
   var history = Warnings.empty()
   if rounded.underflowed { history.add(:underflow, label) }
   if not rounded.is_finite { history.add(:overflow, label) }
@@ -231,7 +238,7 @@ pub fn Number.times(self, other: Number, label: Str = "") -> Number uses RandomB
   // Zero times a number is zero, however doubtful that number is.
   if @is_exact_zero() or other.is_exact_zero() { product.is_exact = rounded.is_exact }
 
-  hides_signs = product.hides_signs_of(self, other)
+  hides_signs = are_signs_hidden(product.copies, self, other)
   product.set_known_noise(@is_known_noise or other.is_known_noise or hides_signs)
   product.finish(poorer(self, other).places, label)
 }
@@ -292,7 +299,7 @@ pub fn Number.abs(self) -> Number {
 
   sizes = copies.map(@copies, x => x.abs())
   var size = Draft { copies: sizes, is_exact: @is_exact, history: @history }
-  size.set_known_noise(@is_known_noise or size.hides_signs_of(self, self))
+  size.set_known_noise(@is_known_noise or are_signs_hidden(sizes, self, self))
   size.finish(@places, "")
 }
 
@@ -309,6 +316,11 @@ spec fn Number.stays_near(self, plain: pure fn(Index) -> F64, has_exact_operands
     } else {
       true
     }
+}
+
+// The lowest and highest copies depend only on the text, and not on the bits.
+internal spec fn Number.spans_decimal(self, text: Str) -> Bool {
+  decimal_text.read(text) is some(ends) and @extent.low == ends.below and @extent.high == ends.above
 }
 
 // Numbers that don't even have a sign can't give a result digits.

@@ -129,7 +129,7 @@ pub fn Number.pow(self, exponent: Number, label: Str = "") -> Number uses Random
     power.is_exact = rounded.is_exact
   }
 
-  hides_noise = is_positive and (@is_known_noise or power.hides_signs_of(self, self))
+  hides_noise = is_positive and (@is_known_noise or are_signs_hidden(power.copies, self, self))
   power.set_known_noise(is_sign_lost or hides_noise)
   power.finish(poorer(self, exponent).places, label)
 }

@@ -15,9 +15,9 @@ inline fn are_one_infinity_or_nan(values: Copies) -> Bool {
   not first.is_finite() and values.all(x => x.bits() == first.bits())
 }
 
-// Whether this result no longer shows that the sign of each operand was in doubt.
-inline fn Draft.hides_signs_of(self, a: Number, b: Number) -> Bool {
-  have_both_signs(a.copies) and have_both_signs(b.copies) and not have_both_signs(@copies)
+// Whether these copies no longer show that the sign of each operand was in doubt.
+inline fn are_signs_hidden(values: Copies, a: Number, b: Number) -> Bool {
+  have_both_signs(a.copies) and have_both_signs(b.copies) and not have_both_signs(values)
 }
 
 // This has no branches, since every product and choice asks it.

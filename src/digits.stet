@@ -53,6 +53,9 @@ pub fn Extent.middle(self) -> F64 {
 
 pub fn Extent.is_finite(self) -> Bool { @low.is_finite() and @high.is_finite() }
 
+// Whether the copies differ, and none is NaN.
+pub fn Extent.has_width(self) -> Bool { @low < @high }
+
 // Compares finite extents. Two spans that are both too large for a float are compared by halves.
 pub fn Extent.is_wider_than(self, other: Extent) -> Bool {
   other_span = other.high - other.low

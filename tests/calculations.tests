@@ -80,10 +80,21 @@ pub fn spans_a_unit(number: Number) -> Bool {
   values.all(x => not x.is_nan()) and values.any(x => values.any(y => x - y >= 1.0))
 }
 
-// Whether some copy of a minimum or a maximum chose this operand.
-pub fn took_from(found: Number, operand: Number) -> Bool {
+// Returns the lesser of each pair of copies for a minimum, or else the greater.
+pub fn Step.winners(self, a: Number, b: Number) -> [F64; 8] {
+  var winners = a.copies
+  for k, x in b.copies {
+    winners[k] = if @operation is :min { min(winners[k], x) } else { max(winners[k], x) }
+  }
+
+  winners
+}
+
+// Whether some copy of a minimum or a maximum chose this operand over its rival.
+pub fn Step.chooses(self, operand: Number, rival: Number) -> Bool {
+  winners = @winners(operand, rival)
   for k, x in operand.copies {
-    if x == found.copies[k] or x.is_nan() { return true }
+    if x == winners[k] or x.is_nan() { return true }
   }
 
   false

@@ -1,10 +1,10 @@
 // Running maximums and minimums, which meet the same close call again and again.
-import doubt { Number, RandomBits, Seeded, exact, parse }
+import doubt { Number, RandomBits, Seeded, exact, parse, with_copies }
 import random
 import ./fractions { is_right }
 
 // Returns the running maximum and minimum.
-fn extremes_of(readings: [Number]) -> (Number, Number) {
+pub fn extremes_of(readings: [Number]) -> (Number, Number) {
   var high = readings[0], low = readings[0]
   for reading in readings[1..] { (high, low) = (high.max(reading), low.min(reading)) }
   (high, low)
@@ -73,4 +73,37 @@ test "however often a decimal is read, its extremes are as one reading" (seed: u
     expect high.greater_than(low).answer() is not :yes and high.less_than(low).answer() is not :yes
     expect "{high}" == "{readings[0]}" and "{low}" == "{readings[0]}"
   }
+}
+
+// Two single readings are rounded alike on 1 seed in 280.
+test "a long run's maximum and minimum aren't rounded alike" {
+  for seed in 0..3000 {
+    with RandomBits = Seeded(seed) {
+      readings = List.filled_by(60, index => exact(F64(10021 + index % 2)).over(exact(100)))
+      (high, low) = extremes_of(readings)
+      expect high.minus(low).digits() < 15
+    }
+  }
+}
+
+// Each figure is a copy. The minimum of the negations has to mirror the maximum.
+fn larger_copies(a: Str, b: Str) -> Text {
+  (x, y) = (from_figures(a), from_figures(b))
+  expect x.negated().min(y.negated()).negated().copies == x.max(y).copies
+  x.max(y).copies.map(value => "{value}").join("")
+}
+
+fn from_figures(figures: Str) -> Number {
+  var values = [0.0; 8]
+  for index, figure in figures.bytes { values[index] = F64(figure - '0') }
+  with_copies(values)
+}
+
+test larger_copies {
+  "23452345", "12341234" => "23452345"  // One wins in every copy.
+  "33333333", "12451245" => "33453345"  // One's copies are all equal.
+  "33223322", "15514414" => "35224422"  // The leader keeps its lowest copies.
+  "15514414", "33223322" => "35224422"
+  "11221122", "12121212" => "12221122"  // The first of the highest copies is spared.
+  "12222222", "21111111" => "21222222"  // That was the leader's only low one.
 }

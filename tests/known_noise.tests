@@ -2,7 +2,7 @@
 // too soon, nor kept where digits could come back.
 import doubt { Number, RandomBits, Seeded, exact, is_known_noise, with_copies }
 import random
-import ./calculations { Step, random_step, spans_a_unit, took_from }
+import ./calculations { Step, random_step, spans_a_unit }
 
 with RandomBits = Seeded(1)
 
@@ -30,8 +30,12 @@ fn should_be_known_noise(step: Step, slots: [Number; 6], found: Number) -> Bool 
     :plus | :minus => a_lasts or b_lasts
     :hypot => [a, b].all(side => "{side}" is "noise" | "0")
       and [a, b].any(side => is_known_noise(side) or has_both_signs(side))
-    :min | :max =>
-      hides_both or (a_lasts and took_from(found, a)) or (b_lasts and took_from(found, b))
+    :min | :max => {
+      winners = with_copies(step.winners(a, b))
+      (has_both_signs(a) and has_both_signs(b) and not has_both_signs(winners))
+        or (a_lasts and step.chooses(a, b))
+        or (b_lasts and step.chooses(b, a))
+    }
     :choose => {
       answer = slots[step.low].less_than(slots[step.high]).answer()
       hides_both or (a_lasts and answer is not :no) or (b_lasts and answer is not :yes)

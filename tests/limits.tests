@@ -1,5 +1,6 @@
 // Keeps README.md true where it says how the method can be wrong.
 import doubt { Number, RandomBits, Seeded, exact, parse }
+import ./extremes { extremes_of }
 
 const seed_count = 100_000
 
@@ -20,6 +21,17 @@ fn check_rate(odds: Int, report: Str, calculate: fn(Int) -> Number) {
 test "two decimals are rounded alike on about 1 seed in 280" {
   check_rate(280, "0.159999999999997", seed => with RandomBits = Seeded(seed) {
     parse("100.37").minus(parse("100.21")) catch _ { panic("both are decimals") }
+  })
+}
+
+// These quotients are rounded as the decimals are, and are quicker to make.
+fn highest_of_ten(hundredths: F64) -> Number {
+  extremes_of(List.filled_by(10, _ => exact(hundredths).over(exact(100)))).0
+}
+
+test "two running maximums are rounded alike on about 1 seed in 130" {
+  check_rate(130, "0.159999999999997", seed => with RandomBits = Seeded(seed) {
+    highest_of_ten(10037).minus(highest_of_ten(10021))
   })
 }
 
@@ -75,4 +87,32 @@ test "the digits after a division by noise may all be wrong" with RandomBits = S
   // The truth is 1e10 + 1.
   total = exact(1e-30).over(error_of_a_tie().plus(exact(1e-40))).plus(exact(1))
   expect total.report() == "1.000000000000 (severe cancellation; division by noise)"
+}
+
+test "the extremes of equal results often differ firmly, though by noise" {
+  var count = 0
+  for seed in 0..1000 {
+    with RandomBits = Seeded(seed) {
+      (high, low) =
+        extremes_of(List.filled_by(51, _ => parse("100.37").times(parse("1.8")).plus(exact(32))))
+      count += Int(high.greater_than(low).report() == "yes")
+      expect high.minus(low).is_noise()
+    }
+  }
+
+  expect 230 < count < 300
+}
+
+test "a close call can hide how far the maximum is from one of its numbers" {
+  var count = 0
+  for seed in 0..1000 {
+    with RandomBits = Seeded(seed) {
+      // The truth is 1.00000000000005.
+      (a, b) =
+        (parse("1000.11").minus(exact(1000)), parse("1000.110000000000006").minus(exact(1000)))
+      count += Int(a.max(b).over(a).report() == "1.00000000000000")
+    }
+  }
+
+  expect 600 < count < 730
 }

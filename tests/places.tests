@@ -2,7 +2,7 @@
 // each number.
 import doubt { Loss, Number, RandomBits, Seeded, exact, with_copies }
 import random
-import ./calculations { Slot, Step, random_step, took_from }
+import ./calculations { Slot, Step, random_step }
 
 with RandomBits = Seeded(1)
 
@@ -22,7 +22,7 @@ fn source_of(step: Step, slots: [Number; 6], found: Number) -> Slot {
   are_finite = a.copies.all(x => x.is_finite()) and b.copies.all(x => x.is_finite())
 
   // Each rule gives both operands a score.
-  taken = (F64(Int(took_from(found, a))), F64(Int(took_from(found, b))))
+  taken = (F64(Int(step.chooses(a, b))), F64(Int(step.chooses(b, a))))
   voted = (F64(Int(answer is not :no)), F64(Int(answer is not :yes)))
   spans = if are_finite { (span(a), span(b)) } else { (0.0, 0.0) }
   lost = (F64(lost_count(a)), F64(lost_count(b)))

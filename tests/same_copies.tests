@@ -5,7 +5,7 @@ import ./calculations { Operation, random_step }
 
 with RandomBits = Seeded(1)
 
-// The last two digests were recorded before there was a hypotenuse.
+// The last two digests were first recorded before there was a hypotenuse.
 const recorded_operations = Operation.all.filter(operation => operation is not :hypot)
 
 // Hashes the words that `words_of` gives for each result of 2,000 drawn calculations.
@@ -33,7 +33,7 @@ test "arithmetic, hypotenuses and decimals give the copies that were recorded" {
 }
 
 test "drawn calculations give the copies that were recorded" {
-  expect digest_of(recorded_operations, bits_of) == 15444461831327140231
+  expect digest_of(recorded_operations, bits_of) == 8906064812388465160
 }
 
 test "drawn calculations give the digits and reports that were recorded" {
@@ -41,5 +41,5 @@ test "drawn calculations give the digits and reports that were recorded" {
     recorded_operations,
     number => "{number.digits()} {number.report()}".bytes.map(byte => u64(byte)),
   )
-  expect digest == 3226447778123233869
+  expect digest == 18020909420833079498
 }
