@@ -14,35 +14,35 @@ pub type Verdict {
 }
 
 pub fn Number.less_than(self, other: Number, label: Str = "") -> Verdict {
-  claim result.records(self, other, label)
+  claim result.records(self, other, label) and result.remembers(self, other)
   claim every i in 0..8 { result.votes[i] == (@copies[i] < other.copies[i]) }
 
   compare(self, other, label, (a, b) => a < b)
 }
 
 pub fn Number.at_most(self, other: Number, label: Str = "") -> Verdict {
-  claim result.records(self, other, label)
+  claim result.records(self, other, label) and result.remembers(self, other)
   claim every i in 0..8 { result.votes[i] == (@copies[i] <= other.copies[i]) }
 
   compare(self, other, label, (a, b) => a <= b)
 }
 
 pub fn Number.greater_than(self, other: Number, label: Str = "") -> Verdict {
-  claim result.records(self, other, label)
+  claim result.records(self, other, label) and result.remembers(self, other)
   claim every i in 0..8 { result.votes[i] == (@copies[i] > other.copies[i]) }
 
   compare(self, other, label, (a, b) => a > b)
 }
 
 pub fn Number.at_least(self, other: Number, label: Str = "") -> Verdict {
-  claim result.records(self, other, label)
+  claim result.records(self, other, label) and result.remembers(self, other)
   claim every i in 0..8 { result.votes[i] == (@copies[i] >= other.copies[i]) }
 
   compare(self, other, label, (a, b) => a >= b)
 }
 
 pub fn Number.equals(self, other: Number, label: Str = "") -> Verdict {
-  claim result.records(self, other, label)
+  claim result.records(self, other, label) and result.remembers(self, other)
   claim every i in 0..8 { result.votes[i] == (@copies[i] == other.copies[i]) }
 
   compare(self, other, label, (a, b) => a == b)
@@ -84,6 +84,8 @@ pub fn Verdict.choose(self, if_yes: Number, if_no: Number) -> Number {
   claim (@votes.has(true) and result.has_source(if_yes, @place))
     or (@votes.has(false) and result.has_source(if_no, @place))
   claim result.gains_no_digits(if_yes, if_no)
+  claim if @votes.has(true) { result.remembers(if_yes) }
+  claim if @votes.has(false) { result.remembers(if_no) }
   claim every i in 0..8 {
     identical(result.copies[i], if @votes[i] { if_yes.copies[i] } else { if_no.copies[i] })
   }
@@ -115,7 +117,7 @@ pub fn Verdict.choose(self, if_yes: Number, if_no: Number) -> Number {
 // chose a branch or ended a loop.
 pub fn Number.after(self, verdict: Verdict) -> Number {
   claim identical(result.places, @places)
-  claim result.has_just(@history, verdict.history)
+  claim result.has_just(@history, verdict.history) and result.remembers(self)
   claim identical(result.copies, @copies) and result.is_exact == @is_exact
 
   Number { ..self, history: @history.union(verdict.history) }
@@ -129,6 +131,7 @@ pub fn Number.min(self, other: Number) -> Number {
   claim result.has_source(self, "") or result.has_source(other, "")
   claim result.gains_no_digits(self, other)
   claim result.has_just(@history, other.history)
+  claim result.remembers(self) and result.remembers(other)
   claim @is_close_call_with(other) or every i in 0..8 {
     (x, a, b) = (result.copies[i], @copies[i], other.copies[i])
     (identical(x, a) or identical(x, b))
@@ -156,6 +159,7 @@ pub fn Number.max(self, other: Number) -> Number {
   claim result.has_source(self, "") or result.has_source(other, "")
   claim result.gains_no_digits(self, other)
   claim result.has_just(@history, other.history)
+  claim result.remembers(self) and result.remembers(other)
   claim @is_close_call_with(other) or every i in 0..8 {
     (x, a, b) = (result.copies[i], @copies[i], other.copies[i])
     (identical(x, a) or identical(x, b))

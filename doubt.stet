@@ -275,7 +275,7 @@ pub fn Number.over(self, divisor: Number, label: Str = "") -> Number uses Random
 
 pub fn Number.negated(self) -> Number {
   claim result.has_source(self, "")
-  claim result.has_just(@history, @history)
+  claim result.has_just(@history, @history) and result.remembers(self)
   claim every i in 0..8 { identical(result.copies[i], -@copies[i]) }
   claim result.is_exact == @is_exact
 
@@ -286,7 +286,7 @@ pub fn Number.negated(self) -> Number {
 
 pub fn Number.abs(self) -> Number {
   claim result.has_source(self, "")
-  claim result.has_just(@history, @history)
+  claim result.has_just(@history, @history) and result.remembers(self)
   claim every i in 0..8 { identical(result.copies[i], @copies[i].abs()) }
   claim result.is_exact == @is_exact
 
@@ -329,7 +329,7 @@ spec fn Number.gains_no_digits(self, a: Number, b: Number) -> Bool {
 }
 
 spec fn Number.descends_from(self, a: Number, b: Number, label: Str) -> Bool {
-  inherits_warnings(@history, a, b, label)
+  inherits_warnings(@history, a, b, label) and @remembers(a) and @remembers(b)
 }
 
 // A result has all its operands' warnings, and any other has the operation's own label.

@@ -37,6 +37,13 @@ pub fn Warnings.has(self, warning: Warning) -> Bool {
   @shared_set is some(set) and set.has(warning)
 }
 
+pub fn Warnings.is_empty(self) -> Bool {
+  claim result == every warning: Warning { not @has(warning) }
+
+  set = @shared_set else return true
+  set.is_empty()
+}
+
 pub fn Warnings.list(self) -> List<Warning> {
   claim every warning: Warning { result.has(warning) == @has(warning) }
 

@@ -2,7 +2,7 @@
 // too soon, nor kept where digits could come back.
 import doubt { Number, RandomBits, Seeded, exact, is_known_noise, with_copies }
 import random
-import ./calculations { Step, random_step, spans_a_unit }
+import ./calculations { Slot, Step, random_step, spans_a_unit }
 
 with RandomBits = Seeded(1)
 
@@ -75,6 +75,40 @@ test "a result is known noise just when NOTES.md says" (seed: u64) {
     }
 
     slots[step.target] = found
+  }
+}
+
+// The slots that have a part in a step's result.
+fn parts_of(step: Step, slots: [Number; 6]) -> List<Slot> {
+  match step.operation {
+    :plus | :minus | :times | :over | :hypot | :pow | :min | :max => [step.left, step.right]
+    :sqrt | :exp | :ln | :sin | :cos | :atan | :negated | :abs => [step.left]
+    :after => [step.left, step.low, step.high]
+    :choose => match slots[step.low].less_than(slots[step.high]).answer() {
+      :yes => [step.left, step.low, step.high]
+      :no => [step.right, step.low, step.high]
+      :unstable => [step.left, step.right, step.low, step.high]
+    }
+    :spoil => []
+  }
+}
+
+test "whatever known noise had a part in is noise, or has a warning" (seed: u64) {
+  var rng = random.new(seed), slots = [exact(0); 6], has_met_noise = [false; 6]
+  for _ in 0..300 {
+    // The size of a drawn number is often known noise with no warning.
+    slot = rng.below(6)
+    slots[slot] = random_number(edit rng)
+    if rng.chance(0.5) { slots[slot] = slots[slot].abs() }
+    has_met_noise[slot] = is_known_noise(slots[slot])
+
+    step = random_step(edit rng)
+    (found, _) = step.run(slots, "")
+    had_part = parts_of(step, slots).any(index => has_met_noise[index])
+    if had_part { expect found.is_noise() or not found.warnings().is_empty() }
+
+    slots[step.target] = found
+    has_met_noise[step.target] = had_part or is_known_noise(found)
   }
 }
 
