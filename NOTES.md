@@ -1,10 +1,10 @@
 # Notes
 
 ## Open questions about the spec
-- **Can a hypotenuse be known noise?** Its ticket doesn't say, and the earlier rule was that any result
-  which it didn't list is judged by its copies. But then a residual whose copies differ only in sign,
-  with 0 or itself as the other side, would get 15 wrong digits, where `abs` (rule 10) and the
-  written-out formula give noise. So it's read as yes, by the rule under *Known noise* below.
+- **May a hypotenuse warn of hidden noise?** Take known noise that has no warning, and a longer side
+  that has digits. Their length used to have digits and no warning, which rule 19 now forbids, while
+  rule 16 forbids it to warn. So it stays known noise, which keeps both rules, but can withhold good
+  digits that a sum would print beside a warning.
 
 ## Rules that must always hold
 1. A result that a float can hold exactly is never perturbed.
@@ -32,6 +32,7 @@
 17. However many times one decimal is read, the maximum of those readings is never firmly greater than
     their minimum.
 18. No copy of a maximum with an exact bound is below that bound, and likewise for a minimum.
+19. A finite number in which known noise had a part is exact, is noise or has a warning.
 
 ## Other rules
 - A warning has a kind, and the label that the caller gave the operation, if any.
@@ -64,7 +65,7 @@
   - It lasts through `plus`, `minus`, `min`, `max` and `choose` if the other number is noise or an
     exact zero, unless no copy chose it. A copy that ties in `min` or `max` has chosen both.
   - It comes of `hypot` when one side is known noise or has copies of both signs, and the other is
-    noise or an exact zero.
+    noise or an exact zero. It also lasts through any `hypot` whose result has no warning.
   - No other result is known noise, and nor is one that's exact, or one infinity or NaN in every copy.
 - A number has an exponent if it would otherwise end in zeros that may not be its digits, or if it's
   under 1e-6.
@@ -74,12 +75,13 @@
   has a copy that's zero, and dividing by it warns of `division_by_zero` as well as of noise.
 - `hypot` is one operation, which rounds the true length as arithmetic is rounded (rules 1 and 2). A
   copy is NaN if either side's is, and otherwise positive infinity if either side's is infinite. Its
-  only warnings of its own are `overflow` and `underflow`, which go by the length and not the squares.
+  `overflow` and `underflow` go by the length and not the squares. Its only other warning is
+  `hidden_noise`, for a length that's one infinity or NaN in every copy.
 - A copy whose nearest float is infinite stays infinite. One that's only just above the largest float
   may be rounded up to infinity. `parse` refuses text of the first kind.
 - `majority()` gives a tie to the first copy.
-- `min` and `max` never warn, and give NaN if either number is NaN. Of an exact number and a rounded
-  one, the result is exact only if the exact one wins in every copy, with no tie.
+- `min` and `max` only warn of hidden noise, and give NaN if either number is NaN. Of an exact number
+  and a rounded one, the result is exact only if the exact one wins in every copy, with no tie.
 - In `max`, each copy chooses the greater of its pair, and takes it, except in a *close call*. That's
   where some copy chooses each number, and neither has a NaN or copies that are all equal. There the
   number whose lowest copy is greater (or else the first) keeps every copy that's so low. But the first
@@ -96,6 +98,9 @@
     operand is zero, so that includes `ln` of zero.
   - `underflow`: a copy is rounded to less than the smallest normal float.
   - `undefined`: a copy is NaN, and its operands weren't.
+  - `hidden_noise`: an operand is known noise, the result isn't, and it would otherwise have no warning
+    at all. That goes for a verdict too, and for an exact result, but not for a number that `choose`
+    passed over in every copy.
 - A rounded number with n digits has *lost* 15 - n, from the 15th backward. Noise has lost all 15. An
   exact number has lost none, and nor has an infinity or a NaN that every copy has.
 - Each lost digit has a *place*, which is a label and may be empty. A digit that the result's source

@@ -46,8 +46,8 @@ carries. NOTES.md says what raises each warning.
 
 `a.hypot(b)` is the hypotenuse, or the square root of a·a + b·b, rounded once. Written out, that
 formula overflows for the sides 1e200 and 2e200, and gives noise for 1e-200 and 2e-200. `hypot` gives
-`2.23606797749979e200` and `2.23606797749979e-200`, and only warns if the length itself overflows or
-underflows.
+`2.23606797749979e200` and `2.23606797749979e-200`, and adds no warning unless the length itself is out
+of range.
 
 ## Where the digits were lost
 Warnings don't say which line to rewrite: a result can have one and be right, or lose many digits with
@@ -118,6 +118,13 @@ digits. These keep their warnings, and print:
 | `d.hypot(exact(1e-40))` | 1e-40 | `2.77555756156289e-17` |
 | `parse("1e80").sin().plus(exact(1))` | 0.943 | `1.9` |
 | `d.times(exact(9007199254740992)).cos()` | 1 | `0.968912421710645` |
+
+**A fold can lose every digit with no severe cancellation.** From the decimal 0.1, replace x by
+1 - 2|x|. Each pass doubles the error, and after 55 every copy is 1 or -1, so |x| is known noise. Any
+result or verdict that stops showing known noise gets the warning `hidden_noise`, if it has no other. So
+60 passes report `-1.00000000000000 (hidden noise)`, for 0.6: the warning doesn't mend the digits. Noise
+that never becomes known can still vanish unseen. The cosine of a quarter of that 55th x prints
+`0.968912421710645` for 0.999, with no warning, on every seed.
 
 **A close comparison can be firm by chance,** and far more often than copies coincide, since copies
 that tie vote with one side. `parse("0.1").greater_than(parse("0.09999999999999999999"))` is `no`,
@@ -203,10 +210,13 @@ remainder (src/rules.stet). That this means what it should is tested against fra
 **Warnings and comparisons**
 - Every operation's result has all the warnings of its operands, and `warnings()` lists them. That
   goes for `choose` and `after` too, which also pass on the verdict's, except that `choose` leaves
-  out a number that no copy chose. Any other warning has the operation's label, and `negated`, `abs`,
-  `min`, `max`, `choose` and `after` add none.
+  out a number that no copy chose. Any other warning has the operation's label. `negated` and `after`
+  add none, and `abs`, `min`, `max` and `choose` add none but `hidden_noise`.
+- If an operand is known noise, the result is known noise too, or has a warning. For `choose`, that's an
+  operand that some copy chose. No other result adds `hidden_noise`.
 - A comparison is `yes` exactly when it holds for every copy, and `no` exactly when it holds for
-  none. It has the warnings of both numbers, and adds its own exactly when the copies disagree.
+  none. It has the warnings of both numbers, and adds `unstable_comparison` exactly when the copies
+  disagree. Otherwise it adds `hidden_noise` just if either is known noise and neither has a warning.
 - A number that `is_noise()` always gives a warning as a divisor, as both factors, under `sqrt` or
   `ln`, or as the base of `pow`. Which rounded numbers are noise is only tested.
 - A rounded number has no digits unless its copies are all positive or all negative.
@@ -236,8 +246,8 @@ remainder (src/rules.stet). That this means what it should is tested against fra
 - A copy is NaN just if either side's is. Otherwise it's positive infinity if either side's is
   infinite, and the size of the other side's if one is zero.
 - It adds `overflow` only if finite sides gave an infinite copy, `underflow` only if a copy of the length
-  is under the smallest normal float, and no other warning. That it warns when it should is
-  only tested.
+  is under the smallest normal float, `hidden_noise` only if the length is infinite or NaN, and no
+  other warning. That it warns of its range when it should is only tested.
 - It has no digits if one side has copies of both signs, and the other is noise or an exact zero.
 
 For finite, nonzero sides, the length's value is only tested. That includes its never being negative,

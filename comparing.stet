@@ -97,14 +97,24 @@ pub fn Verdict.choose(self, if_yes: Number, if_no: Number) -> Number {
   }
 
   claim every warning: Warning {
-    result.history.has(warning)
-      == (@history.has(warning)
-        or (@votes.has(true) and if_yes.history.has(warning))
-        or (@votes.has(false) and if_no.history.has(warning)))
+    is_inherited = @history.has(warning)
+      or (@votes.has(true) and if_yes.history.has(warning))
+      or (@votes.has(false) and if_no.history.has(warning))
+    if is_inherited {
+      result.history.has(warning)
+    } else {
+      not result.history.has(warning)
+        or (warning.trouble is :hidden_noise
+          and warning.label == @place
+          and ((@votes.has(true) and if_yes.is_known_noise)
+            or (@votes.has(false) and if_no.is_known_noise)))
+    }
   }
 
   var chosen = select(@votes, if_yes, if_no)
   chosen.history = chosen.history.union(@history)
+  chosen.met_known_noise =
+    (if_yes.is_known_noise and @votes.has(true)) or (if_no.is_known_noise and @votes.has(false))
   chosen.set_known_noise(
     are_signs_hidden(chosen.copies, if_yes, if_no)
       or (if_yes.stays_noise_with(if_no) and @votes.has(true))
@@ -130,8 +140,7 @@ pub fn Number.min(self, other: Number) -> Number {
   claim Extreme.least.keeps_doubt(result.extent, @extent, other.extent)
   claim result.has_source(self, "") or result.has_source(other, "")
   claim result.gains_no_digits(self, other)
-  claim result.has_just(@history, other.history)
-  claim result.remembers(self) and result.remembers(other)
+  claim result.passes_on(self, other)
   claim @is_close_call_with(other) or every i in 0..8 {
     (x, a, b) = (result.copies[i], @copies[i], other.copies[i])
     (identical(x, a) or identical(x, b))
@@ -158,8 +167,7 @@ pub fn Number.max(self, other: Number) -> Number {
   claim Extreme.greatest.keeps_doubt(result.extent, @extent, other.extent)
   claim result.has_source(self, "") or result.has_source(other, "")
   claim result.gains_no_digits(self, other)
-  claim result.has_just(@history, other.history)
-  claim result.remembers(self) and result.remembers(other)
+  claim result.passes_on(self, other)
   claim @is_close_call_with(other) or every i in 0..8 {
     (x, a, b) = (result.copies[i], @copies[i], other.copies[i])
     (identical(x, a) or identical(x, b))
@@ -193,12 +201,20 @@ spec fn Number.is_below(self, other: Number) -> Bool {
   every i in 0..8 { @copies[i] < other.copies[i] }
 }
 
-// A verdict has the warnings of both numbers, one more if its votes differ, and no others. If they
-// differ, it keeps its label too.
+// A verdict has the warnings of both numbers, and one more if its votes differ, or if known noise
+// would otherwise leave it with none. If they differ, it keeps its label too.
 spec fn Verdict.records(self, a: Number, b: Number, label: Str) -> Bool {
   is_split = any i in 0..8 { @votes[i] != @votes[0] }
+  hides_noise =
+    (a.is_known_noise or b.is_known_noise) and a.history.is_empty() and b.history.is_empty()
   @place == (if is_split { label } else { "" }) and every warning: Warning {
-    is_own = is_split and warning.trouble is :unstable_comparison and warning.label == label
+    is_own = warning.label == label
+      and if is_split {
+        warning.trouble is :unstable_comparison
+      } else {
+        hides_noise and warning.trouble is :hidden_noise
+      }
+
     @history.has(warning) == (a.history.has(warning) or b.history.has(warning) or is_own)
   }
 }
@@ -206,7 +222,10 @@ spec fn Verdict.records(self, a: Number, b: Number, label: Str) -> Bool {
 fn compare(a: Number, b: Number, label: Str, holds: pure fn(F64, F64) -> Bool) -> Verdict {
   votes = vote(a, b, holds)
   var history = a.history.union(b.history)
-  if answer_of(votes) is not :unstable { return Verdict { votes, history } }
+  if answer_of(votes) is not :unstable {
+    hides_noise = a.is_known_noise or b.is_known_noise
+    return Verdict { votes, history: noting_hidden_noise(history, hides_noise, label) }
+  }
 
   history.add(:unstable_comparison, label)
   Verdict { votes, history, place: label }
@@ -218,6 +237,7 @@ inline fn extreme(a: Number, b: Number, wanted: Extreme) -> Number {
   var found = Draft {
     copies: wanted.settle(a.copies, a.extent, b.copies, b.extent),
     is_exact: (a.is_exact or not is_a_chosen) and (b.is_exact or not is_b_chosen),
+    met_known_noise: a.is_known_noise or b.is_known_noise,
     history: a.history.union(b.history),
   }
 

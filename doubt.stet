@@ -286,7 +286,7 @@ pub fn Number.negated(self) -> Number {
 
 pub fn Number.abs(self) -> Number {
   claim result.has_source(self, "")
-  claim result.has_just(@history, @history) and result.remembers(self)
+  claim result.passes_on(self, self)
   claim every i in 0..8 { identical(result.copies[i], @copies[i].abs()) }
   claim result.is_exact == @is_exact
 
@@ -298,7 +298,13 @@ pub fn Number.abs(self) -> Number {
   if @extent.high < 0.0 { return @negated() }
 
   sizes = copies.map(@copies, x => x.abs())
-  var size = Draft { copies: sizes, is_exact: @is_exact, history: @history }
+  var size = Draft {
+    copies: sizes,
+    is_exact: @is_exact,
+    met_known_noise: @is_known_noise,
+    history: @history,
+  }
+
   size.set_known_noise(@is_known_noise or are_signs_hidden(sizes, self, self))
   size.finish(@places, "")
 }
@@ -332,13 +338,25 @@ spec fn Number.descends_from(self, a: Number, b: Number, label: Str) -> Bool {
   inherits_warnings(@history, a, b, label) and @remembers(a) and @remembers(b)
 }
 
-// A result has all its operands' warnings, and any other has the operation's own label.
+// A result has all its operands' warnings, and any other has the operation's own label. Only known
+// noise can be hidden.
 spec fn inherits_warnings(history: Warnings, a: Number, b: Number, label: Str) -> Bool {
   every warning: Warning {
     if a.history.has(warning) or b.history.has(warning) {
       history.has(warning)
     } else {
-      not history.has(warning) or warning.label == label
+      not history.has(warning)
+        or (warning.label == label
+          and (warning.trouble is not :hidden_noise or a.is_known_noise or b.is_known_noise))
+    }
+  }
+}
+
+// An operation that doesn't round has no warning of its own, unless it hides known noise.
+spec fn Number.passes_on(self, a: Number, b: Number) -> Bool {
+  @descends_from(a, b, "") and every warning: Warning {
+    if @history.has(warning) {
+      a.history.has(warning) or b.history.has(warning) or warning.trouble is :hidden_noise
     }
   }
 }
@@ -358,6 +376,7 @@ inline fn derive(a: Number, b: Number, rounded: Rounded, label: Str) -> Draft {
 
   claim inherits_warnings(result.history, a, b, label)
   claim identical(result.copies, rounded.copies) and not result.is_known_noise
+  claim result.met_known_noise == (a.is_known_noise or b.is_known_noise)
   claim result.is_exact == (a.is_exact and b.is_exact and rounded.is_exact)
   claim if warns_of_noise(result.history, label) {
     warns_of_noise(a.history, label) or warns_of_noise(b.history, label)
@@ -384,6 +403,7 @@ inline fn derive(a: Number, b: Number, rounded: Rounded, label: Str) -> Draft {
   Draft {
     copies: rounded.copies,
     is_exact: a.is_exact and b.is_exact and rounded.is_exact,
+    met_known_noise: a.is_known_noise or b.is_known_noise,
     history,
   }
 }

@@ -2,7 +2,14 @@
 
 part of doubt
 
-type Draft { copies: Copies, is_exact: Bool, is_known_noise: Bool = false, history: Warnings }
+type Draft {
+  copies: Copies,
+  is_exact: Bool,
+  is_known_noise: Bool = false,
+  // Whether an operand that had a part in it was known noise.
+  met_known_noise: Bool = false,
+  history: Warnings,
+}
   claim if @is_exact { rules.are_one_finite_value(@copies) }
   claim if @is_known_noise { not @is_exact and not rules.are_one_infinity_or_nan(@copies) }
 
@@ -16,7 +23,7 @@ inline fn Draft.finish(take self, source: Places, label: Str) -> Number {
     copies: @copies,
     is_exact: @is_exact,
     is_known_noise: @is_known_noise,
-    history: @history,
+    history: noting_hidden_noise(@history, @met_known_noise and not @is_known_noise, label),
     places: source.passed_on(lost, label),
     extent,
   }
@@ -38,6 +45,9 @@ inline fn Draft.finish_choice(
   if source.is_known_noise {
     @finish(source.places, label)
   } else {
-    Number { ..source, history: @history }
+    Number {
+      ..source,
+      history: noting_hidden_noise(@history, @met_known_noise and not @is_known_noise, label),
+    }
   }
 }

@@ -45,13 +45,14 @@ pub fn Number.hypot(self, other: Number, label: Str = "") -> Number uses RandomB
     if result.history.has(warning)
         and not @history.has(warning)
         and not other.history.has(warning) {
-      any i in 0..8 {
-        @copies[i].is_finite() and other.copies[i].is_finite() and match warning.trouble {
-          :overflow => not result.copies[i].is_finite()
-          :underflow => result.copies[i].abs() < F64.smallest_normal()
-          else => false
+      (warning.trouble is :hidden_noise and rules.are_one_infinity_or_nan(result.copies))
+        or any i in 0..8 {
+          @copies[i].is_finite() and other.copies[i].is_finite() and match warning.trouble {
+            :overflow => not result.copies[i].is_finite()
+            :underflow => result.copies[i].abs() < F64.smallest_normal()
+            else => false
+          }
         }
-      }
     }
   }
 
@@ -61,7 +62,12 @@ pub fn Number.hypot(self, other: Number, label: Str = "") -> Number uses RandomB
 
   rounded = arithmetic.hypotenuse(@copies, other.copies, RandomBits.next())
   var length = derive(self, other, rounded, label)
-  length.set_known_noise(@spoils_length_with(other) or other.spoils_length_with(self))
+
+  // A length that's in range may not warn, so it can't end known noise that has no warning yet.
+  is_unwarned = length.met_known_noise and length.history.is_empty()
+  length.set_known_noise(
+    is_unwarned or @spoils_length_with(other) or other.spoils_length_with(self)
+  )
   length.finish(wider(self, other).places, label)
 }
 
@@ -240,6 +246,7 @@ fn Number.apply(self, function: pure fn(F64) -> Bracket, label: Str) -> Draft {
   spec first = function(@copies[0])
 
   claim inherits_warnings(result.history, self, self, label)
+  claim result.met_known_noise == @is_known_noise
   claim if warns_of_noise(result.history, label) { warns_of_noise(@history, label) }
   claim every i in 0..8 {
     ends = function(@copies[i])

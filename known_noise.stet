@@ -8,6 +8,13 @@ inline fn Draft.set_known_noise(edit self, has_cause: Bool) {
   @is_known_noise = has_cause and not @is_exact and not are_one_infinity_or_nan(@copies)
 }
 
+// Once a result or a verdict no longer shows that known noise had a part in it, only a warning can.
+// Any warning will do, and most noise has one from the step that made it.
+inline fn noting_hidden_noise(take history: Warnings, is_hidden: Bool, label: Str) -> Warnings {
+  if is_hidden and history.is_empty() { history.add(:hidden_noise, label) }
+  history
+}
+
 inline fn are_one_infinity_or_nan(values: Copies) -> Bool {
   claim result == rules.are_one_infinity_or_nan(values)
 
@@ -44,8 +51,8 @@ fn Number.spoils_length_with(self, other: Number) -> Bool {
 
 fn Number.brings_no_digits(self) -> Bool { @is_noise() or @is_exact_zero() }
 
-// Known noise is never silently forgotten. Warnings are never lost either, so whatever it had a part
-// in is noise or has a warning.
+// Known noise is never silently forgotten. Warnings are never lost either, so whatever it had a
+// part in is noise or has a warning.
 spec fn Number.remembers(self, operand: Number) -> Bool {
   if operand.is_known_noise { @is_known_noise or not @history.is_empty() }
 }

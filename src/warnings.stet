@@ -12,6 +12,7 @@ pub table Trouble     | description: Str {
   overflow            | "overflow"
   underflow           | "underflow"
   undefined           | "undefined result"
+  hidden_noise        | "hidden noise"
 }
 
 // `label` is the one that the caller gave the operation, and is empty if it gave none.

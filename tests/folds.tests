@@ -9,7 +9,7 @@ pub fn tent_map(passes: Int) -> Number {
 }
 
 test "a fold that has lost every digit warns" (seed: u64) with RandomBits = Seeded(seed) {
-  expect not tent_map(60).warnings().is_empty()
+  expect tent_map(60).report() == "-1.00000000000000 (hidden noise in fold)"
 
   for start in [exact(1).over(exact(3)), parse("0.123")] {
     var x = start
@@ -20,4 +20,32 @@ test "a fold that has lost every digit warns" (seed: u64) with RandomBits = Seed
 
 test "one that still has digits doesn't" (seed: u64) with RandomBits = Seeded(seed) {
   expect tent_map(20).report() == "0.6000000000"
+}
+
+test "the step that hides known noise is the one that warns" (seed: u64)
+    with RandomBits = Seeded(seed) {
+  size = tent_map(55).abs()
+  expect size.times(exact(2)).report() == "noise"
+  expect size.atan("angle").report() == "0.785398163397448 (hidden noise in angle)"
+  expect size.max(exact(2)).report() == "2 (hidden noise)"
+
+  verdict = size.greater_than(exact(0.9), "limit")
+  expect verdict.report() == "yes (hidden noise in limit)"
+  expect parse("0.5").after(verdict).report() == "0.5 (hidden noise in limit)"
+
+  yes = exact(0).equals(exact(0))
+  expect yes.choose(size, exact(2)).report() == "1.00000000000000 (hidden noise)"
+  expect yes.choose(exact(2), size).report() == "2"
+}
+
+test "a hypotenuse may not warn, so it stays noise" (seed: u64) with RandomBits = Seeded(seed) {
+  length = tent_map(55).hypot(exact(0)).hypot(exact(2))
+  expect length.report() == "noise"
+  expect length.plus(exact(1), "total").report() == "3.23606797749979 (hidden noise in total)"
+}
+
+test "a fold by a minimum stays noise" (seed: u64) with RandomBits = Seeded(seed) {
+  var x = parse("0.1")
+  for _ in 0..60 { x = x.min(exact(1).minus(x)).times(exact(2)) }
+  expect x.is_noise()
 }

@@ -28,6 +28,7 @@ fn should_be_known_noise(step: Step, slots: [Number; 6], found: Number) -> Bool 
     :pow => b.copies.all(x => x > 0.0) and (hides_a or is_known_noise(a))
     :sin | :cos => spans_a_unit(a)
     :plus | :minus => a_lasts or b_lasts
+    :hypot if [a, b].any(side => is_known_noise(side)) and found.warnings().is_empty() => true
     :hypot => [a, b].all(side => "{side}" is "noise" | "0")
       and [a, b].any(side => is_known_noise(side) or has_both_signs(side))
     :min | :max => {
@@ -105,7 +106,11 @@ test "whatever known noise had a part in is noise, or has a warning" (seed: u64)
     step = random_step(edit rng)
     (found, _) = step.run(slots, "")
     had_part = parts_of(step, slots).any(index => has_met_noise[index])
-    if had_part { expect found.is_noise() or not found.warnings().is_empty() }
+    if had_part {
+      expect found.is_noise() or not found.warnings().is_empty()
+    } else {
+      expect found.warnings().all(warning => warning.trouble is not :hidden_noise)
+    }
 
     slots[step.target] = found
     has_met_noise[step.target] = had_part or is_known_noise(found)

@@ -1,6 +1,7 @@
 // Keeps README.md true where it says how the method can be wrong.
 import doubt { Number, RandomBits, Seeded, exact, parse }
 import ./extremes { extremes_of }
+import ./folds { tent_map }
 
 const seed_count = 100_000
 
@@ -69,6 +70,11 @@ test "a cosine hides that a tie's copies differ in sign" (seed: u64)
   // The truth is 1.
   angle = error_of_a_tie().times(exact((1.0).ldexp(53)))
   expect angle.cos().report() == "0.968912421710645 (severe cancellation)"
+}
+
+test "a cosine hides a fold's noise with no warning" (seed: u64) with RandomBits = Seeded(seed) {
+  // The truth is 0.999.
+  expect tent_map(55).over(exact(4)).cos().report() == "0.968912421710645"
 }
 
 test "decimals between the same two floats get a firm wrong answer on about 1 seed in 10" {
