@@ -73,7 +73,9 @@
   or a float next to it, but never across zero for `pow` and `exp`, or past 1 for `sin` and `cos`. With
   exact arguments, each of those floats goes to at least one copy. So a result less its nearest float
   has a copy that's zero, and dividing by it warns of `division_by_zero` as well as of noise.
-- `hypot` is one operation, which rounds the true length as arithmetic is rounded (rules 1 and 2). A
+- When those six functions round to a float on one side of the library's answer, the seventh copy takes
+  the one farther from zero about five times in six, and the eighth takes the nearer one as often.
+, which rounds the true length as arithmetic is rounded (rules 1 and 2). A
   copy is NaN if either side's is, and otherwise positive infinity if either side's is infinite. Its
   `overflow` and `underflow` go by the length and not the squares. Its only other warning is
   `hidden_noise`, for a length that's one infinity or NaN in every copy.

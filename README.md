@@ -93,9 +93,9 @@ when two close numbers that were rounded alike are subtracted. These rates are f
 |-|-|-|-|
 | `parse("100.37").minus(parse("100.21"))` | 0.16 | `0.159999999999997`, with no warning | 1 in 280 |
 | The same, where each is the maximum of ten readings | 0.16 | `0.159999999999997`, with no warning | 1 in 130 |
-| `exact(1.002).exp().minus(exact(1).exp())` | 0.00544200384676370 | `0.00544200384676374`, with no warning | 1 in 480 |
+| `exact(1.002).exp().minus(exact(1).exp())` | 0.00544200384676370 | `0.00544200384676374`, with no warning | 1 in 250 |
 
-For other pairs of exponentials, the rate is from about 1 in 350 to 1 in 5,000.
+For other pairs of exponentials, the rate is from about 1 in 160 to 1 in 2,400.
 
 A subtraction that loses four digits or more gets a cancellation warning, unless it's exact or a term
 was already noise. One that loses fewer may not. So try a second seed when you see that warning, or
@@ -150,9 +150,14 @@ Six copies are rounded on the toss of a coin, so that even the smallest error sh
 weighted toward the nearer float, so that an error which repeats in a loop can't carry all eight
 away together. `pow`, `exp`, `ln`, `sin`, `cos` and `atan` don't know which float is nearer, so they
 toss for seven copies, and leave one at the standard library's answer. Their coins are loaded, some up
-and some down, so that the copies drift apart if a loop repeats the library's error. The loading is
-one of 61, which the answer picks. If two results get the same one, their drifts can cancel in a
-difference or a ratio, and a long loop of those may print wrong last digits.
+and some down, so that the copies drift apart if a loop repeats the library's error. For six, the
+loading is one of 61, which the answer picks. The other two always lean away from zero and toward it,
+so they part even if a function is fed its own result. A long loop may lose a good digit or two to that.
+
+**The drifts of two functions' results can cancel** in a difference or a ratio, if they get the same
+loading or their values keep moving. A long loop of those may print wrong last digits, with no warning.
+From 1, 20,000 passes of `x.times(exact(0.00012).exp()).over(exact(0.00036).exp())` print
+`0.00822974704904` or `0.008229747049039`, for 0.00822974704902.
 
 Arithmetic takes about 65 ns an operation on a server with AVX-512 (bench/main.stet). About a third of
 that is for places, however long the calculation has run. `hypot` isn't vector code, and takes about
@@ -273,8 +278,9 @@ input but its arguments and `RandomBits`, so the same bits give the same copies.
   size of their error is noise. That rests on the standard library's being less than one float from
   the truth, which it documents for all but `atan`. All six are compared with power series on big
   integers, which don't use the library's versions.
-- That a loop which repeats one of the six functions on one argument prints only true digits. With two
-  arguments it may not, as "How far to trust it" says.
+- That a loop which repeats one of the six functions on one argument prints only true digits, as does
+  one that feeds `sin`, `atan` or `pow` its own result. With two results it may not, as
+  "How far to trust it" says.
 - Just which results are known noise, on drawn calculations.
 - Which operand is the source, each place's own count and the order of equal counts, against a plain
   model on drawn calculations. And the text of explanations, and the examples of places above.

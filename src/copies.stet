@@ -157,6 +157,21 @@ fn load_coins(bits: u64, ends: Bracket) -> u64 {
   (bits & ~followers) | (leanings & followers)
 }
 
+// Returns the position that a weighted copy averages to, which is the truth's if that's known.
+//
+// If it isn't, loaded coins aren't enough, since their loadings average out in a loop whose value
+// moves. So one weighted copy aims two thirds of a step farther from zero than the library's
+// answer, and the other as much nearer, which outruns the library's error of about half a step.
+// They go by size so that a loop which negates its value doesn't undo their drift.
+inline fn aim(index: Index, ends: Bracket) -> F64 {
+  if index < tossed_count or not (ends.below.nextafter(ends.above) < ends.above) {
+    return ends.position
+  }
+
+  is_upward = (index == tossed_count) == (ends.above > 0.0)
+  (ends.position + if is_upward { 2.0 } else { 0.0 }) / 3.0
+}
+
 fn has_twin(copies: Copies, index: Index) -> Bool {
   claim result == any i in 0..copy_count { i != index and copies[i] == copies[index] }
 
@@ -176,7 +191,7 @@ fn choose_ends(bits: u64, brackets: [Bracket; copy_count]) -> Copies {
   limits = thresholds(bits)
   var copies = [0.0; copy_count]
   for index, ends in brackets {
-    copies[index] = if limits[index] < ends.position { ends.above } else { ends.below }
+    copies[index] = if limits[index] < aim(index, ends) { ends.above } else { ends.below }
   }
 
   // Copies that all land on one float have forgotten their error, and exact steps could then

@@ -36,8 +36,8 @@ test "two running maximums are rounded alike on about 1 seed in 130" {
   })
 }
 
-test "two exponentials are rounded alike on about 1 seed in 480" {
-  check_rate(480, "0.00544200384676374", seed => with RandomBits = Seeded(seed) {
+test "two exponentials are rounded alike on about 1 seed in 250" {
+  check_rate(250, "0.00544200384676374", seed => with RandomBits = Seeded(seed) {
     exact(1.002).exp().minus(exact(1).exp())
   })
 }
@@ -121,4 +121,11 @@ test "a close call can hide how far the maximum is from one of its numbers" {
   }
 
   expect 600 < count < 730
+}
+
+test "a loop of two exponentials can print a wrong last digit" with RandomBits = Seeded(1) {
+  // The truth is 0.00822974704902.
+  var x = exact(1)
+  for _ in 0..20_000 { x = x.times(exact(0.00012).exp()).over(exact(0.00036).exp()) }
+  expect x.report() is "0.00822974704904" | "0.008229747049039"
 }

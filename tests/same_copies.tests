@@ -33,7 +33,7 @@ test "arithmetic, hypotenuses and decimals give the copies that were recorded" {
 }
 
 test "drawn calculations give the copies that were recorded" {
-  expect digest_of(recorded_operations, bits_of) == 8906064812388465160
+  expect digest_of(recorded_operations, bits_of) == 7783320897875051576
 }
 
 test "drawn calculations give the digits and reports that were recorded" {
@@ -41,5 +41,5 @@ test "drawn calculations give the digits and reports that were recorded" {
     recorded_operations,
     number => "{number.digits()} {number.report()}".bytes.map(byte => u64(byte)),
   )
-  expect digest == 18020909420833079498
+  expect digest == 2874992049187006540
 }
