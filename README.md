@@ -97,9 +97,10 @@ when two close numbers that were rounded alike are subtracted. These rates are f
 
 For other pairs of exponentials, the rate is from about 1 in 160 to 1 in 2,400.
 
-A subtraction that loses four digits or more gets a cancellation warning, unless it's exact or a term
-was already noise. One that loses fewer may not. So try a second seed when you see that warning, or
-when the last digits matter.
+A subtraction gets a cancellation warning if a copy of it is under 1/10,000 of its first term's in size,
+unless it's exact or a term was already noise. That isn't a count of digits: `parse("1000.11")` minus
+1000 loses four, and doesn't warn. So try a second seed when you see that warning, or when the last
+digits matter.
 
 **Known noise plus a far smaller number can still print wrong digits,** on every seed. Add the floats
 0.1 and 0.2, take both away again, and every copy of the result `d` is 2.8e-17 or -2.8e-17. Those of
@@ -108,7 +109,8 @@ angle whose copies span a radian. Such *known noise* stays noise when it's scale
 other noise, by the rule in NOTES.md. But its sum, `min`, `max` or choice with a nonzero number that
 has digits is judged by the copies again, so a larger number can get wrong digits too. So can the
 cosine of noise that spans less than a radian, and a hypotenuse of noise and a nonzero side that has
-digits. These keep their warnings, and print:
+digits. Known noise also ends at `exp`, `ln`, `sin`, `cos`, `atan` and a negative power. These keep their
+warnings, and print:
 
 | Calculation | Truth | Prints |
 |-|-|-|
@@ -118,6 +120,19 @@ digits. These keep their warnings, and print:
 | `d.hypot(exact(1e-40))` | 1e-40 | `2.77555756156289e-17` |
 | `parse("1e80").sin().plus(exact(1))` | 0.943 | `1.9` |
 | `d.times(exact(9007199254740992)).cos()` | 1 | `0.968912421710645` |
+| `size.sin()` or `size.atan()` | 0 | `2.77555756156289e-17` |
+| `size.ln()` | -Infinity | `-38.1230949307970` |
+| `size.times(exact(1e17)).exp()` | 1 | `16.0475720110567` |
+| `d.pow(exact(-2))` | Infinite | `1.29807421463371e33` |
+
+**Beside a warning, even a firm answer or an exact number can be wrong.** Noise still votes by its
+copies, which may all be on one side of the truth, and a number over an overflow counts as zero:
+
+| Calculation | Truth | Gives |
+|-|-|-|
+| `size.greater_than(exact(1e-20))` | no | `yes` |
+| `exact(0).max(exact(40).exp().cos())` | 0.318 | `0`, which `is_exact` |
+| `exact(1e308).over(exact(1e308).times(exact(10))).plus(exact(1))` | 1.1 | `1.00000000000000` |
 
 **A fold can lose every digit with no severe cancellation.** From the decimal 0.1, replace x by
 1 - 2|x|. Each pass doubles the error, and after 55 every copy is 1 or -1, so |x| is known noise. Any

@@ -58,6 +58,35 @@ test "known noise gets wrong digits from a number that has digits" (seed: u64) {
   }
 }
 
+test "a function of known noise gets wrong digits" (seed: u64) with RandomBits = Seeded(seed) {
+  // The true values are 0, 0, -Infinity, 1 and an infinity.
+  size = error_of_a_tie().abs()
+  expect size.sin().report() == "2.77555756156289e-17 (severe cancellation)"
+  expect size.atan().report() == "2.77555756156289e-17 (severe cancellation)"
+  expect size.ln().report() == "-38.1230949307970 (severe cancellation; function of noise)"
+  expect size.times(exact(1e17)).exp().report() == "16.0475720110567 (severe cancellation)"
+  expect error_of_a_tie().pow(exact(-2)).report()
+    == "1.29807421463371e33 (severe cancellation; function of noise)"
+}
+
+test "beside a warning, a firm answer or an exact number can be wrong" (seed: u64)
+    with RandomBits = Seeded(seed) {
+  // The true values are no, 0.318 and 1.1.
+  expect error_of_a_tie().abs().greater_than(exact(1e-20)).report() == "yes (severe cancellation)"
+
+  held = exact(0).max(exact(40).exp().cos())
+  expect held.report() == "0 (function of noise)" and held.is_exact
+
+  tenth = exact(1e308).over(exact(1e308).times(exact(10)))
+  expect tenth.plus(exact(1)).report() == "1.00000000000000 (overflow)"
+}
+
+test "a subtraction can lose four digits with no warning" (seed: u64)
+    with RandomBits = Seeded(seed) {
+  expect parse("1000.11").minus(exact(1000), "change").explanation()
+    == "0.11000000000; digits lost: 4 in change"
+}
+
 test "a hypotenuse of noise and a tiny side gets wrong digits too" (seed: u64)
     with RandomBits = Seeded(seed) {
   // The truth is 1e-40.
