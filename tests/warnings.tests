@@ -163,8 +163,9 @@ test "a result has its operands' warnings, and otherwise only its own" (steps: L
     expect Set.of(found.warnings().filter(warning => warning.label != label)) == Set.of(sources)
 
     own = found.warnings().filter(warning => warning.label == label).map(warning => warning.trouble)
-    expect own.first_where(trouble => trouble.name.ends_with("_noise"))
-      == trouble_with_noise(step.operation, slots[step.left], slots[step.right])
+    expect own.first_where(
+      trouble => trouble is :division_by_noise | :product_of_noise | :function_of_noise
+    ) == trouble_with_noise(step.operation, slots[step.left], slots[step.right])
     slots[step.target] = found
   }
 }
