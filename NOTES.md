@@ -75,7 +75,7 @@
   has a copy that's zero, and dividing by it warns of `division_by_zero` as well as of noise.
 - When those six functions round to a float on one side of the library's answer, the seventh copy takes
   the one farther from zero about five times in six, and the eighth takes the nearer one as often.
-, which rounds the true length as arithmetic is rounded (rules 1 and 2). A
+- `hypot` is one operation, which rounds the true length as arithmetic is rounded (rules 1 and 2). A
   copy is NaN if either side's is, and otherwise positive infinity if either side's is infinite. Its
   `overflow` and `underflow` go by the length and not the squares. Its only other warning is
   `hidden_noise`, for a length that's one infinity or NaN in every copy.

@@ -139,7 +139,8 @@ copies, which may all be on one side of the truth, and a number over an overflow
 result or verdict that stops showing known noise gets the warning `hidden_noise`, if it has no other. So
 60 passes report `-1.00000000000000 (hidden noise)`, for 0.6: the warning doesn't mend the digits. Noise
 that never becomes known can still vanish unseen. The cosine of a quarter of that 55th x prints
-`0.968912421710645` for 0.999, with no warning, on every seed.
+`0.968912421710645` for 0.999, with no warning, on every seed. And since `hypot` may not warn, its
+length stays noise if a side is known noise and neither has a warning, however long the other is.
 
 **A close comparison can be firm by chance,** and far more often than copies coincide, since copies
 that tie vote with one side. `parse("0.1").greater_than(parse("0.09999999999999999999"))` is `no`,
@@ -233,7 +234,7 @@ remainder (src/rules.stet). That this means what it should is tested against fra
   out a number that no copy chose. Any other warning has the operation's label. `negated` and `after`
   add none, and `abs`, `min`, `max` and `choose` add none but `hidden_noise`.
 - If an operand is known noise, the result is known noise too, or has a warning. For `choose`, that's an
-  operand that some copy chose. No other result adds `hidden_noise`.
+  operand that some copy chose. Without such an operand, no result adds `hidden_noise`.
 - A comparison is `yes` exactly when it holds for every copy, and `no` exactly when it holds for
   none. It has the warnings of both numbers, and adds `unstable_comparison` exactly when the copies
   disagree. Otherwise it adds `hidden_noise` just if either is known noise and neither has a warning.
@@ -302,7 +303,7 @@ input but its arguments and `RandomBits`, so the same bits give the same copies.
 - Which copies keep the loser's value in a close call, and that the range of a long run is right.
 - That drawn calculations give the copies, digits and reports that were recorded for them.
 - How many digits a number has, and that every copy is within one unit of the last digit printed.
-- That the weighted copies are right on average, the table of rates above (on 100,000 seeds), and an
-  example of each limit in bold that follows it.
+- That arithmetic's weighted copies are right on average, the table of rates above (on 100,000 seeds),
+  and an example of each limit in bold that follows it.
 - When the other warnings are raised, that those for noise are raised only for noise, and the text of
   reports.
