@@ -2,13 +2,7 @@
 import doubt { Number, RandomBits, Seeded, exact, parse, with_copies }
 import random
 import ./fractions { is_right }
-
-// Returns the running maximum and minimum.
-pub fn extremes_of(readings: [Number]) -> (Number, Number) {
-  var high = readings[0], low = readings[0]
-  for reading in readings[1..] { (high, low) = (high.max(reading), low.min(reading)) }
-  (high, low)
-}
+import ./samples { extremes_of, residual }
 
 test "the extremes of equal readings don't differ" (seed: u64) with RandomBits = Seeded(seed) {
   (high, low) = extremes_of(List.filled_by(51, _ => parse("100.37")))
@@ -43,7 +37,7 @@ test "a clear winner keeps its copies, and an exact bound holds" (seed: u64)
   larger = winner.max(parse("100.21"))
   expect larger.copies == winner.copies and larger.report() == "100.370000000000"
 
-  held = exact(0.1).plus(exact(0.2)).minus(exact(0.1)).minus(exact(0.2)).max(exact(0))
+  held = residual().max(exact(0))
   expect held.copies.all(x => x >= 0.0) and held.sqrt().copies.all(x => not x.is_nan())
 }
 

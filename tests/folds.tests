@@ -1,12 +1,7 @@
 // A fold doubles its error on each pass, and never cancels enough at once to warn. In the end its
 // copies differ only in sign, and their sizes agree.
 import doubt { Number, RandomBits, Seeded, exact, parse }
-
-pub fn tent_map(passes: Int) -> Number {
-  var x = parse("0.1")
-  for _ in 0..passes { x = exact(1).minus(exact(2).times(x.abs()), "fold") }
-  x
-}
+import ./samples { tent_map }
 
 test "a fold that has lost every digit warns" (seed: u64) with RandomBits = Seeded(seed) {
   expect tent_map(60).report() == "-1.00000000000000 (hidden noise in fold)"

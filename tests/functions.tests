@@ -1,5 +1,6 @@
 import doubt { Number, RandomBits, Seeded, exact, parse }
 import ./fractions { Fraction }
+import ./samples { residual }
 
 with RandomBits = Seeded(1)
 
@@ -116,7 +117,7 @@ test "zero to a rounded positive power is exactly zero" (seed: u64) with RandomB
 }
 
 test "zero's other rounded powers aren't exact" (seed: u64) with RandomBits = Seeded(seed) {
-  size = exact(0.1).plus(exact(0.2)).minus(exact(0.1)).minus(exact(0.2)).abs()
+  size = residual().abs()
   expect exact(0).pow(parse("-2.2")).report() == "Infinity (division by zero)"
   expect "{exact(0).pow(size)}" == "noise"
   expect "{exact(0).pow(exact(F64.infinity()))}" == "noise"

@@ -2,13 +2,11 @@ import doubt { Number, RandomBits, Seeded, Trouble, exact, parse, with_copies }
 import random
 import ./fixed_bits { FixedBits }
 import ./fractions { Fraction, edge_floats, random_copies, random_triple }
+import ./samples { change, gap }
 
 const infinity = F64.infinity()
 
 fn length_of(a: F64, b: F64, label: Str = "") -> Number { exact(a).hypot(exact(b), label) }
-
-fn gap() -> Number { parse("1.00001").minus(exact(1), "gap") }
-fn change() -> Number { parse("100.37").minus(exact(100), "change") }
 
 test "either side may be negative" (seed: u64) with RandomBits = Seeded(seed) {
   expect length_of(1, 2).report() == "2.23606797749979"

@@ -1,7 +1,6 @@
 // Keeps README.md true where it says how the method can be wrong.
 import doubt { Number, RandomBits, Seeded, exact, parse }
-import ./extremes { extremes_of }
-import ./folds { tent_map }
+import ./samples { extremes_of, residual, tent_map }
 
 const seed_count = 100_000
 
@@ -42,15 +41,10 @@ test "two exponentials are rounded alike on about 1 seed in 250" {
   })
 }
 
-// The sum is just halfway between two floats, and the truth is 0.
-fn error_of_a_tie() -> Number {
-  exact(0.1).plus(exact(0.2)).minus(exact(0.1)).minus(exact(0.2))
-}
-
 test "known noise gets wrong digits from a number that has digits" (seed: u64) {
   with RandomBits = Seeded(seed) {
     // The true values are 1e-40, 1e-10, 0 and 0.943.
-    size = error_of_a_tie().abs()
+    size = residual().abs()
     expect size.plus(exact(1e-40)).report() == "2.77555756156289e-17 (severe cancellation)"
     expect size.plus(exact(1e-10)).report() == "1.00000027755576e-10 (severe cancellation)"
     expect size.min(exact(1)).report() == "2.77555756156289e-17 (severe cancellation)"
@@ -60,19 +54,19 @@ test "known noise gets wrong digits from a number that has digits" (seed: u64) {
 
 test "a function of known noise gets wrong digits" (seed: u64) with RandomBits = Seeded(seed) {
   // The true values are 0, 0, -Infinity, 1 and an infinity.
-  size = error_of_a_tie().abs()
+  size = residual().abs()
   expect size.sin().report() == "2.77555756156289e-17 (severe cancellation)"
   expect size.atan().report() == "2.77555756156289e-17 (severe cancellation)"
   expect size.ln().report() == "-38.1230949307970 (severe cancellation; function of noise)"
   expect size.times(exact(1e17)).exp().report() == "16.0475720110567 (severe cancellation)"
-  expect error_of_a_tie().pow(exact(-2)).report()
+  expect residual().pow(exact(-2)).report()
     == "1.29807421463371e33 (severe cancellation; function of noise)"
 }
 
 test "beside a warning, a firm answer or an exact number can be wrong" (seed: u64)
     with RandomBits = Seeded(seed) {
   // The true values are no, 0.318 and 1.1.
-  expect error_of_a_tie().abs().greater_than(exact(1e-20)).report() == "yes (severe cancellation)"
+  expect residual().abs().greater_than(exact(1e-20)).report() == "yes (severe cancellation)"
 
   held = exact(0).max(exact(40).exp().cos())
   expect held.report() == "0 (function of noise)" and held.is_exact
@@ -90,14 +84,14 @@ test "a subtraction can lose four digits with no warning" (seed: u64)
 test "a hypotenuse of noise and a tiny side gets wrong digits too" (seed: u64)
     with RandomBits = Seeded(seed) {
   // The truth is 1e-40.
-  length = error_of_a_tie().hypot(exact(1e-40))
+  length = residual().hypot(exact(1e-40))
   expect length.report() == "2.77555756156289e-17 (severe cancellation)"
 }
 
 test "a cosine hides that a tie's copies differ in sign" (seed: u64)
     with RandomBits = Seeded(seed) {
   // The truth is 1.
-  angle = error_of_a_tie().times(exact((1.0).ldexp(53)))
+  angle = residual().times(exact((1.0).ldexp(53)))
   expect angle.cos().report() == "0.968912421710645 (severe cancellation)"
 }
 
@@ -120,7 +114,7 @@ test "decimals between the same two floats get a firm wrong answer on about 1 se
 
 test "the digits after a division by noise may all be wrong" with RandomBits = Seeded(1) {
   // The truth is 1e10 + 1.
-  total = exact(1e-30).over(error_of_a_tie().plus(exact(1e-40))).plus(exact(1))
+  total = exact(1e-30).over(residual().plus(exact(1e-40))).plus(exact(1))
   expect total.report() == "1.000000000000 (severe cancellation; division by noise)"
 }
 

@@ -1,13 +1,8 @@
 // Examples of where digits are lost. Each holds on every seed.
 import doubt { Loss, Number, RandomBits, Seeded, exact, parse, with_copies }
+import ./samples { change, gap, residual }
 
-fn gap(label: Str = "gap") -> Number { parse("1.00001").minus(exact(1), label) }
 fn rest(gap_label: Str = "gap") -> Number { gap(gap_label).minus(parse("0.00000999"), "rest") }
-fn change() -> Number { parse("100.37").minus(exact(100), "change") }
-
-fn residual() -> Number {
-  exact(0.1).plus(exact(0.2)).minus(exact(0.1)).minus(exact(0.2), "residual")
-}
 
 fn lost(count: Int, place: Str) -> Loss { Loss { place, count } }
 
@@ -42,7 +37,7 @@ test "a converged iteration has no losses" (seed: u64) with RandomBits = Seeded(
 
 test "a result inherits places from one operand" (seed: u64) with RandomBits = Seeded(seed) {
   (g, p) = (gap(), change())
-  for found in [g.plus(p), residual().plus(p), g.max(p)] {
+  for found in [g.plus(p), residual("residual").plus(p), g.max(p)] {
     expect found.losses() == [lost(2, "change")]
   }
 
@@ -58,7 +53,7 @@ test "spans that overflow a float are still told apart" with RandomBits = Seeded
 
 test "noise has lost 15 digits, and a zero or an infinity none" (seed: u64)
     with RandomBits = Seeded(seed) {
-  d = residual()
+  d = residual("residual")
   for found in [d, d.abs().times(exact(100)), exact(0).max(d.abs())] {
     expect found.losses() == [lost(15, "residual")]
   }
@@ -75,7 +70,7 @@ test "functions and decimals lose digits too" (seed: u64) with RandomBits = Seed
 }
 
 test "a choice's losses go to its comparison" (seed: u64) with RandomBits = Seeded(seed) {
-  verdict = residual().less_than(exact(0), "tier")
+  verdict = residual("residual").less_than(exact(0), "tier")
   price = verdict.choose(exact(100), exact(100.5))
   expect "{price}" == "1.0e2" and price.losses() == [lost(13, "tier")]
   expect change().after(verdict).losses() == [lost(2, "change")]
@@ -96,7 +91,7 @@ test "an explanation is the report, and then any losses" (seed: u64)
 }
 
 test "noise is explained, known or not" (seed: u64) with RandomBits = Seeded(seed) {
-  d = residual()
+  d = residual("residual")
   for found in [d, d.abs().times(exact(100)), exact(0).max(d.abs())] {
     expect found.explanation()
       == "noise (severe cancellation in residual); digits lost: 15 in residual"

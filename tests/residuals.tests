@@ -1,11 +1,7 @@
 // A residual's true value is 0, so any digit that's printed for its size is wrong.
 import doubt { Number, RandomBits, Seeded, exact }
 import random
-
-// The sum is just halfway between two floats, so each copy is 2.8e-17 or its negation.
-fn residual() -> Number {
-  exact(0.1).plus(exact(0.2)).minus(exact(0.1)).minus(exact(0.2))
-}
+import ./samples { residual }
 
 test "the size of a residual is noise" (seed: u64) with RandomBits = Seeded(seed) {
   d = residual()

@@ -2,6 +2,7 @@
 import doubt { Number, RandomBits, Seeded, exact, parse }
 import random
 import ./calculations { Operation, random_step }
+import ./samples { residual }
 
 with RandomBits = Seeded(1)
 
@@ -12,8 +13,8 @@ const recorded_operations = Operation.all.filter(operation => operation is not :
 fn digest_of(operations: [Operation], words_of: fn(Number) -> List<u64>) -> u64 {
   var rng = random.new(1), digest: u64 = 0
   for _ in 0..2000 {
-    residual = exact(0.1).plus(exact(0.2)).minus(exact(0.1)).minus(exact(0.2))
-    var slots = [exact(0), exact(-1), parse("2.2"), parse("1e80"), residual, residual.abs()]
+    d = residual()
+    var slots = [exact(0), exact(-1), parse("2.2"), parse("1e80"), d, d.abs()]
     for index in 0..10 {
       step = random_step(edit rng, operations)
       (found, _) = step.run(slots, "step {index}")
