@@ -1,6 +1,6 @@
 // These tests set the copies by hand. Those in tests/ use the package as a caller would.
 import random
-import ./tests/fractions { edge_floats, random_float, read_printed }
+import ./tests/fractions { Fraction, edge_floats, is_right, random_float, read_printed }
 
 // Makes a rounded number with no warnings. The tests in tests/ use it for their operands.
 pub fn with_copies(values: [F64; 8], label: Str = "") -> Number {
@@ -73,11 +73,9 @@ test "every copy is within one unit of the last digit that's printed" (seed: u64
     number = between(low, low + low * width, rng.below(8))
     if number.digits() == 0 { continue }
 
-    (value, unit, count) = read_printed("{number}")
+    (_, _, count) = read_printed("{number}")
     expect count == number.digits()
-    for x in number.copies {
-      expect value.minus(unit).compare(x) <= 0 and value.plus(unit).compare(x) >= 0
-    }
+    for x in number.copies { expect is_right("{number}", Fraction.of(x)) }
   }
 }
 

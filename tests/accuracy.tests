@@ -3,7 +3,7 @@
 // unprinted.
 import doubt { Number, RandomBits, Seeded, exact }
 import random
-import ./fractions { Fraction, read_printed }
+import ./fractions { Fraction, is_right }
 
 data Both { number: Number, truth: Fraction }
 
@@ -44,8 +44,7 @@ fn score(runs: Int, calculate: fn(edit random.Rng) -> Both) -> Score {
     }
 
     if number.is_noise() or number.is_exact { continue }
-    (printed, unit, _) = read_printed("{number}")
-    if printed.minus(truth).over(unit).to_float().abs() > 1.0 { total.wrong += 1 }
+    if not is_right("{number}", truth) { total.wrong += 1 }
   }
 
   total

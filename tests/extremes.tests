@@ -1,7 +1,7 @@
 // Running maximums and minimums, which meet the same close call again and again.
 import doubt { Number, RandomBits, Seeded, exact, parse, with_copies }
 import random
-import ./fractions { is_right }
+import ./fractions { decimal, is_right }
 import ./samples { extremes_of, residual }
 
 test "the extremes of equal readings don't differ" (seed: u64) with RandomBits = Seeded(seed) {
@@ -10,13 +10,15 @@ test "the extremes of equal readings don't differ" (seed: u64) with RandomBits =
   expect "{high.minus(low)}" == "noise"
 
   change = high.minus(exact(100))
-  expect is_right("{change}", "0.37") and change.digits() >= 12
+  expect is_right("{change}", decimal("0.37")) and change.digits() >= 12
 }
 
 test "the range of ordinary readings is right" (seed: u64) with RandomBits = Seeded(seed) {
   (high, low) = extremes_of(List.filled_by(1000, index => parse("100.{21 + index % 17}")))
   range = high.minus(low)
-  expect is_right("{range}", "0.16") and range.digits() >= 11 and range.warnings().is_empty()
+  expect is_right("{range}", decimal("0.16"))
+    and range.digits() >= 11
+    and range.warnings().is_empty()
 }
 
 test "the worst residual is noise" (seed: u64) with RandomBits = Seeded(seed) {

@@ -122,8 +122,11 @@ pub fn read_printed(text: Str) -> (Fraction, Fraction, Int) {
   (Fraction.of(F64(figures)).times(unit), unit, "{figures.abs()}".size)
 }
 
-// Whether a printed number is within one unit, in its last digit, of a decimal.
-pub fn is_right(text: Str, truth: Str) -> Bool {
+// Whether a printed number is within one unit, in its last digit, of the truth.
+pub fn is_right(text: Str, truth: Fraction) -> Bool {
   (printed, unit, _) = read_printed(text)
-  printed.minus(read_printed(truth).0).over(unit).to_float().abs() <= 1.0
+  units_off = printed.minus(truth).over(unit)
+  units_off.compare(-1.0) >= 0 and units_off.compare(1.0) <= 0
 }
+
+pub fn decimal(text: Str) -> Fraction { read_printed(text).0 }

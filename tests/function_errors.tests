@@ -4,7 +4,7 @@ import doubt { Number, RandomBits, Seeded, exact, with_copies }
 import math { pi }
 import random
 import ./fixed_bits { FixedBits }
-import ./fractions { Fraction, edge_floats, random_float, read_printed }
+import ./fractions { Fraction, edge_floats, is_right, random_float, read_printed }
 import ./series
 
 with RandomBits = Seeded(1)
@@ -182,9 +182,8 @@ test "100,000 steps of growth print only true digits" {
   for _ in 0..100_000 { total = total.times(exact(0.001).exp()) }
 
   // The float 0.001 is too near a thousandth to change the first 14 digits.
-  (printed, unit, count) = read_printed("{total}")
-  expect printed.minus(series.exp(100)).over(unit).to_float().abs() <= 1.0
-  expect count >= 10
+  (_, _, count) = read_printed("{total}")
+  expect is_right("{total}", series.exp(100)) and count >= 10
 }
 
 test "no function's error can add up unseen" {
@@ -203,7 +202,7 @@ test "no function's error can add up unseen" {
     }
 
     true_total = truth.value.minus(Fraction.of(reference)).times(Fraction.of(20_000.0))
-    (printed, unit, count) = read_printed("{total}")
-    expect printed.minus(true_total).over(unit).to_float().abs() <= 1.0 and count >= 2
+    (_, _, count) = read_printed("{total}")
+    expect is_right("{total}", true_total) and count >= 2
   }
 }

@@ -2,7 +2,7 @@
 // standard library on every pass.
 import doubt { Number, RandomBits, Seeded, exact }
 import random
-import ./fractions { is_right }
+import ./fractions { decimal, is_right }
 
 fn iterate(start: F64, passes: Int, step: fn(Number) -> Number) -> Number {
   var x = exact(start)
@@ -18,7 +18,9 @@ test "a long loop of one function prints only true digits" {
       (iterate(0.1, 20_000, x => x.pow(exact(1.000000000001))), "0.0999999953944205"),
     ]
 
-    for (found, truth) in cases { expect is_right("{found}", truth) and found.digits() >= 9 }
+    for (found, truth) in cases {
+      expect is_right("{found}", decimal(truth)) and found.digits() >= 9
+    }
   }
 }
 
