@@ -1,9 +1,7 @@
-import doubt { Number, RandomBits, Seeded, Warning, exact, parse }
+import doubt { Number, RandomBits, Seeded, Warning, exact }
+import ./samples { about_one }
 
 with RandomBits = Seeded(1)
-
-// Some copies are 1, and the rest are the next float up.
-fn about_one() -> Number { exact(1).plus(exact(1e-30)) }
 
 fn answers(a: Number, b: Number) -> Text {
   "{a.less_than(b)} {a.at_most(b)} {a.equals(b)} {a.at_least(b)} {a.greater_than(b)}"
@@ -54,25 +52,4 @@ test "warnings pass through a comparison, and on to what's computed after it" {
   expect verdict.answer() == :yes
   expect verdict.warnings() == [Warning { trouble: :cancellation, label: "gap" }]
   expect exact(3).after(verdict).times(exact(2)).report() == "6 (severe cancellation in gap)"
-}
-
-test "min and max choose for each copy, with no warning for a close call" {
-  one = about_one()
-  expect one.max(exact(1)).copies == one.copies and one.max(exact(1)).warnings().is_empty()
-  expect one.min(exact(1)).copies == [1.0; 8]
-  expect one.min(exact(0)).is_exact and exact(2).max(one).is_exact
-
-  nan = exact(F64.nan())
-  expect [one.min(nan), nan.min(one), one.max(nan), nan.max(one)].all(x => x.value().is_nan())
-}
-
-test "holding a doubtful difference at zero doesn't make it exact" {
-  // The truth is 1e-20, but on one seed in ten no copy is above zero.
-  with RandomBits = Seeded(each(0..100)) {
-    gap = parse("0.1").minus(parse("0.09999999999999999999"))
-    for held in [exact(0).max(gap), gap.max(exact(0)), exact(0).min(gap.negated())] {
-      expect not held.is_exact and "{held}" == "noise"
-      expect exact(1).over(held).warnings().any(warning => warning.trouble is :division_by_noise)
-    }
-  }
 }

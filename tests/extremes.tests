@@ -1,8 +1,8 @@
-// Running maximums and minimums, which meet the same close call again and again.
+// Minimums and maximums. A running one meets the same close call again and again.
 import doubt { Number, RandomBits, Seeded, exact, parse, with_copies }
 import random
 import ./fractions { decimal, is_right }
-import ./samples { extremes_of, residual }
+import ./samples { about_one, extremes_of, residual }
 
 test "the extremes of equal readings don't differ" (seed: u64) with RandomBits = Seeded(seed) {
   (high, low) = extremes_of(List.filled_by(51, _ => parse("100.37")))
@@ -102,4 +102,25 @@ test larger_copies {
   "15514414", "33223322" => "35224422"
   "11221122", "12121212" => "12221122"  // The first of the highest copies is spared.
   "12222222", "21111111" => "21222222"  // That was the leader's only low one.
+}
+
+test "a tie with an exact bound doesn't warn, and a NaN always wins" with RandomBits = Seeded(1) {
+  one = about_one()
+  expect one.max(exact(1)).copies == one.copies and one.max(exact(1)).warnings().is_empty()
+  expect one.min(exact(1)).copies == [1.0; 8]
+  expect one.min(exact(0)).is_exact and exact(2).max(one).is_exact
+
+  nan = exact(F64.nan())
+  expect [one.min(nan), nan.min(one), one.max(nan), nan.max(one)].all(x => x.value().is_nan())
+}
+
+test "holding a doubtful difference at zero doesn't make it exact" {
+  // The truth is 1e-20, but on one seed in ten no copy is above zero.
+  with RandomBits = Seeded(each(0..100)) {
+    gap = parse("0.1").minus(parse("0.09999999999999999999"))
+    for held in [exact(0).max(gap), gap.max(exact(0)), exact(0).min(gap.negated())] {
+      expect not held.is_exact and "{held}" == "noise"
+      expect exact(1).over(held).warnings().any(warning => warning.trouble is :division_by_noise)
+    }
+  }
 }

@@ -1,6 +1,9 @@
 // Numbers that the tests of several topics start from.
 import doubt { Number, exact, parse }
 
+// Some copies are 1, and the rest are the next float up.
+pub fn about_one() -> Number { exact(1).plus(exact(1e-30)) }
+
 // This loses five digits, in a severe cancellation.
 pub fn gap(label: Str = "gap") -> Number { parse("1.00001").minus(exact(1), label) }
 

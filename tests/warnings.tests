@@ -18,14 +18,14 @@ test "ordinary rounding has no warnings" {
   expect number.warnings().is_empty() and number.report() == "{number}"
 }
 
-test "a cancellation is severe if it loses four digits" {
+test "a cancellation is severe if it leaves under 1/10,000 of its first term" {
   expect troubles(third().minus(exact(0.333))) == []
   expect troubles(third().minus(exact(0.33333))) == [:cancellation]
   expect troubles(exact(-0.33333).plus(third())) == [:cancellation]
 
-  lost = each(1..=15)
-  near = third().minus(exact(1.0 / 3.0 - F64.from_decimal(2, -lost)))
-  expect near.warnings().is_empty() == (lost <= 4)
+  places = each(1..=15)
+  near = third().minus(exact(1.0 / 3.0 - F64.from_decimal(2, -places)))
+  expect near.warnings().is_empty() == (places <= 4)
 }
 
 test "a cancellation is severe if it loses the last few digits" {

@@ -1,4 +1,5 @@
-// Measures errors as a caller does, by subtracting a reference from a result.
+// A caller measures a rounded result's error by subtracting the nearest float. That distance is
+// less than one rounding, so it has to be noise.
 import doubt { Number, RandomBits, Seeded, exact }
 import random
 import ./fixed_bits { FixedBits }

@@ -1,4 +1,5 @@
-// A residual's true value is 0, so any digit that's printed for its size is wrong.
+// A residual is what rounding leaves of a result that's truly zero. So any digit that's printed for
+// its size is wrong.
 import doubt { Number, RandomBits, Seeded, exact }
 import random
 import ./samples { residual }
