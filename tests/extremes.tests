@@ -124,3 +124,8 @@ test "holding a doubtful difference at zero doesn't make it exact" {
     }
   }
 }
+
+test "an exact winner has the loser's warnings" (seed: u64) with RandomBits = Seeded(seed) {
+  smaller = exact(1).over(exact(0), "pole").min(exact(5))
+  expect smaller.is_exact and smaller.report() == "5 (division by zero in pole)"
+}

@@ -33,6 +33,25 @@ test "the step that hides known noise is the one that warns" (seed: u64)
   expect yes.choose(exact(2), size).report() == "2"
 }
 
+test "a firm comparison doesn't label its choice's warning" (seed: u64)
+    with RandomBits = Seeded(seed) {
+  chosen = exact(1).less_than(exact(2), "gate").choose(tent_map(55).abs(), exact(2))
+  expect chosen.report() == "1.00000000000000 (hidden noise)"
+}
+
+test "a step with its own warning adds none for hidden noise" (seed: u64)
+    with RandomBits = Seeded(seed) {
+  size = tent_map(55).abs()
+  expect size.times(exact(3)).ln("log").report() == "1.09861228866811 (function of noise in log)"
+  expect exact(3).over(size, "share").report() == "3.00000000000000 (division by noise in share)"
+}
+
+test "an infinite hypotenuse can't be noise, so it warns" (seed: u64)
+    with RandomBits = Seeded(seed) {
+  length = tent_map(55).abs().hypot(exact(F64.infinity()), "reach")
+  expect length.report() == "Infinity (hidden noise in reach)"
+}
+
 test "a hypotenuse may not warn, so it stays noise" (seed: u64) with RandomBits = Seeded(seed) {
   length = tent_map(55).hypot(exact(0)).hypot(exact(2))
   expect length.report() == "noise"

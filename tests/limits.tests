@@ -132,6 +132,18 @@ test "the extremes of equal results often differ firmly, though by noise" {
   expect 230 < count < 300
 }
 
+test "a running maximum that's kept by choosing loses its doubt" (seed: u64)
+    with RandomBits = Seeded(seed) {
+  var high = parse("100.37")
+  for _ in 0..50 {
+    reading = parse("100.37")
+    high = reading.greater_than(high).choose(reading, high)
+  }
+
+  // The truth is 0.37.
+  expect high.minus(exact(100)).report() == "0.370000000000005 (unstable comparison)"
+}
+
 test "a close call can hide how far the maximum is from one of its numbers" {
   var count = 0
   for seed in 0..1000 {

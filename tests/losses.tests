@@ -98,6 +98,11 @@ test "noise is explained, known or not" (seed: u64) with RandomBits = Seeded(see
   }
 }
 
+test "a lost angle costs a cosine all its digits" (seed: u64) with RandomBits = Seeded(seed) {
+  expect parse("1e80").cos("phase").explanation()
+    == "noise (function of noise in phase); digits lost: 15 in phase"
+}
+
 test "a stage name goes to the digits that have no place" (seed: u64)
     with RandomBits = Seeded(seed) {
   r = rest(gap_label: "")

@@ -1,6 +1,7 @@
 import doubt { Number, RandomBits, Seeded, Trouble, exact, with_copies }
 import random
 import ./calculations { Operation, Step, spans_a_unit }
+import ./samples
 
 with RandomBits = Seeded(1)
 
@@ -97,6 +98,16 @@ test "a report has each warning once, with its label" {
   gap = third().minus(exact(0.333333333333), "gap")
   expect gap.plus(gap).report() == "6.67e-13 (severe cancellation in gap)"
   expect gap.over(exact(0)).report() == "Infinity (severe cancellation in gap; division by zero)"
+}
+
+test "a sum lists its first term's warnings first" (seed: u64) with RandomBits = Seeded(seed) {
+  (left, right) = (samples.gap("left"), samples.gap("right"))
+  expect left.plus(right)
+    .report()
+    .ends_with("(severe cancellation in left; severe cancellation in right)")
+  expect right.plus(left)
+    .report()
+    .ends_with("(severe cancellation in right; severe cancellation in left)")
 }
 
 test "trouble in any one copy is reported" {
