@@ -6,7 +6,7 @@
 
 pub module
 
-part comparing, draft, functions, known_noise, losses
+part claim_terms, comparing, draft, functions, known_noise, losses, operators
 
 must only panic explicitly
 
@@ -161,269 +161,4 @@ pub Number is Shown {
 // Returns the number's text with its warnings, as in "7.45 (severe cancellation in discriminant)".
 pub fn Number.report(self) -> Text { @history.appended_to("{self}") }
 
-pub fn Number.plus(self, other: Number, label: Str = "") -> Number uses RandomBits {
-  claim RandomBits.next.calls.size == 1
-  claim result.descends_from(self, other, label)
-  claim result.has_source(self, label) or result.has_source(other, label)
-  claim result.stays_near(i => @copies[i] + other.copies[i], @is_exact and other.is_exact)
-  claim if result.is_exact { @is_exact and other.is_exact }
-  claim every i in 0..8 {
-    if rules.is_exact_sum(@copies[i], other.copies[i]) {
-      identical(result.copies[i], @copies[i] + other.copies[i])
-    }
-  }
-
-  claim if every i in 0..8 { rules.is_exact_sum(@copies[i], other.copies[i]) } {
-    result.is_exact == (@is_exact and other.is_exact)
-  }
-
-  var draft = derive(self, other, arithmetic.sum(@copies, other.copies, RandomBits.next()), label)
-  draft.set_known_noise(@stays_noise_with(other) or other.stays_noise_with(self))
-
-  var sum = draft.finish(wider(self, other).places, label)
-  if is_severe_cancellation(self, other, sum) { sum.history.add(:cancellation, label) }
-  sum
-}
-
-pub fn Number.minus(self, other: Number, label: Str = "") -> Number uses RandomBits {
-  claim RandomBits.next.calls.size == 1
-  claim result.descends_from(self, other, label)
-  claim result.has_source(self, label) or result.has_source(other, label)
-  claim result.stays_near(i => @copies[i] - other.copies[i], @is_exact and other.is_exact)
-  claim if result.is_exact { @is_exact and other.is_exact }
-  claim every i in 0..8 {
-    if rules.is_exact_sum(@copies[i], -other.copies[i]) {
-      identical(result.copies[i], @copies[i] - other.copies[i])
-    }
-  }
-
-  claim if every i in 0..8 { rules.is_exact_sum(@copies[i], -other.copies[i]) } {
-    result.is_exact == (@is_exact and other.is_exact)
-  }
-
-  prove every i in 0..8 {
-    identical(@copies[i] - other.copies[i], @copies[i] + -other.copies[i])
-  }
-
-  @plus(other.negated(), label)
-}
-
-pub fn Number.times(self, other: Number, label: Str = "") -> Number uses RandomBits {
-  claim RandomBits.next.calls.size == 1
-  claim result.descends_from(self, other, label)
-  claim result.has_source(self, label) or result.has_source(other, label)
-  claim result.stays_near(i => @copies[i] * other.copies[i], @is_exact and other.is_exact)
-  claim if @is_noise() and other.is_noise() {
-    result.history.has(Warning { trouble: :product_of_noise, label })
-  }
-
-  claim if every i in 0..8 { rules.is_exact_product(@copies[i], other.copies[i]) } {
-    (result.is_exact or not @is_exact or not other.is_exact)
-      and every i in 0..8 { identical(result.copies[i], @copies[i] * other.copies[i]) }
-  }
-
-  claim result.gains_no_digits(self, other)
-
-  // Only an exact zero can make a product of a rounded number exact.
-  claim if result.is_exact {
-    (@is_exact and other.is_exact)
-      or (@is_exact and @copies[0] == 0.0)
-      or (other.is_exact and other.copies[0] == 0.0)
-  }
-
-  rounded = arithmetic.product(@copies, other.copies, RandomBits.next())
-  var product = derive(self, other, rounded, label)
-  if @is_noise() and other.is_noise() { product.history.add(:product_of_noise, label) }
-
-  // Zero times a number is zero, however doubtful that number is.
-  if @is_exact_zero() or other.is_exact_zero() { product.is_exact = rounded.is_exact }
-
-  hides_signs = are_signs_hidden(product.copies, self, other)
-  product.set_known_noise(@is_known_noise or other.is_known_noise or hides_signs)
-  product.finish(poorer(self, other).places, label)
-}
-
-pub fn Number.over(self, divisor: Number, label: Str = "") -> Number uses RandomBits {
-  claim RandomBits.next.calls.size == 1
-  claim result.descends_from(self, divisor, label)
-  claim result.has_source(self, label) or result.has_source(divisor, label)
-  claim result.stays_near(i => @copies[i] / divisor.copies[i], @is_exact and divisor.is_exact)
-  claim if divisor.is_noise() {
-    result.history.has(Warning { trouble: :division_by_noise, label })
-  }
-
-  claim if every i in 0..8 { rules.is_exact_quotient(@copies[i], divisor.copies[i]) } {
-    (result.is_exact or not @is_exact or not divisor.is_exact)
-      and every i in 0..8 { identical(result.copies[i], @copies[i] / divisor.copies[i]) }
-  }
-
-  claim if result.is_exact {
-    @is_exact and (divisor.is_exact or (@copies[0] == 0.0 and not divisor.is_noise()))
-  }
-
-  rounded = arithmetic.quotient(@copies, divisor.copies, RandomBits.next())
-  var quotient = derive(self, divisor, rounded, label)
-  if divisor.is_noise() {
-    quotient.history.add(:division_by_noise, label)
-  } else if @is_exact_zero() {
-    quotient.is_exact = rounded.is_exact
-  }
-
-  quotient.set_known_noise(@is_known_noise)
-  quotient.finish(poorer(self, divisor).places, label)
-}
-
-pub fn Number.negated(self) -> Number {
-  claim result.has_source(self, "")
-  claim result.has_just(@history, @history) and result.remembers(self)
-  claim every i in 0..8 { identical(result.copies[i], -@copies[i]) }
-  claim result.is_exact == @is_exact
-
-  negations = copies.map(@copies, x => -x)
-  proof digits.negation_fits(@extent, @copies, negations)
-  Number { ..self, copies: negations, extent: @extent.negated() }
-}
-
-pub fn Number.abs(self) -> Number {
-  claim result.has_source(self, "")
-  claim result.passes_on(self, self)
-  claim every i in 0..8 { identical(result.copies[i], @copies[i].abs()) }
-  claim result.is_exact == @is_exact
-
-  // Taking the size of noise can't give it digits.
-  claim result.gains_no_digits(self, self)
-  claim if @is_noise() { result.is_noise() or result.copies == [F64.infinity(); 8] }
-
-  if @extent.low > 0.0 { return self }
-  if @extent.high < 0.0 { return @negated() }
-
-  sizes = copies.map(@copies, x => x.abs())
-  var size = Draft {
-    copies: sizes,
-    is_exact: @is_exact,
-    met_known_noise: @is_known_noise,
-    history: @history,
-  }
-
-  size.set_known_noise(@is_known_noise or are_signs_hidden(sizes, self, self))
-  size.finish(@places, "")
-}
-
 fn Number.is_exact_zero(self) -> Bool { @is_exact and @copies[0] == 0.0 }
-
-// Each copy is what plain floats give, or next to it, and an exact result's haven't moved. If a
-// finite result of exact operands isn't exact, its copies differ.
-spec fn Number.stays_near(self, plain: pure fn(Index) -> F64, has_exact_operands: Bool) -> Bool {
-  (every i in 0..8 { rules.is_beside(@copies[i], plain(i)) })
-    and if @is_exact {
-      every i in 0..8 { identical(@copies[i], plain(i)) and plain(i).is_finite() }
-    } else if has_exact_operands {
-      any i in 0..8 { @copies[i] != @copies[0] or not plain(i).is_finite() }
-    } else {
-      true
-    }
-}
-
-// The lowest and highest copies depend only on the text, and not on the bits.
-internal spec fn Number.spans_decimal(self, text: Str) -> Bool {
-  decimal_text.read(text) is some(ends) and @extent.low == ends.below and @extent.high == ends.above
-}
-
-// Numbers that don't even have a sign can't give a result digits.
-spec fn Number.gains_no_digits(self, a: Number, b: Number) -> Bool {
-  if rules.straddle_zero(a.copies) and rules.straddle_zero(b.copies) { @digits() == 0 }
-}
-
-spec fn Number.descends_from(self, a: Number, b: Number, label: Str) -> Bool {
-  inherits_warnings(@history, a, b, label) and @remembers(a) and @remembers(b)
-}
-
-// A result has all its operands' warnings, and any other has the operation's own label. Only known
-// noise can be hidden.
-spec fn inherits_warnings(history: Warnings, a: Number, b: Number, label: Str) -> Bool {
-  every warning: Warning {
-    if a.history.has(warning) or b.history.has(warning) {
-      history.has(warning)
-    } else {
-      not history.has(warning)
-        or (warning.label == label
-          and (warning.trouble is not :hidden_noise or a.is_known_noise or b.is_known_noise))
-    }
-  }
-}
-
-// An operation that doesn't round has no warning of its own, unless it hides known noise.
-spec fn Number.passes_on(self, a: Number, b: Number) -> Bool {
-  @descends_from(a, b, "") and every warning: Warning {
-    if @history.has(warning) {
-      a.history.has(warning) or b.history.has(warning) or warning.trouble is :hidden_noise
-    }
-  }
-}
-
-spec fn Number.has_just(self, first: Warnings, second: Warnings) -> Bool {
-  every warning: Warning {
-    @history.has(warning) == (first.has(warning) or second.has(warning))
-  }
-}
-
-// Makes the result of an operation on a and b, with their warnings and those that any operation can
-// cause.
-inline fn derive(a: Number, b: Number, rounded: Rounded, label: Str) -> Draft {
-  proved require if a.is_exact and b.is_exact and rounded.is_exact {
-    rules.are_one_finite_value(rounded.copies)
-  }
-
-  claim inherits_warnings(result.history, a, b, label)
-  claim identical(result.copies, rounded.copies) and not result.is_known_noise
-  claim result.met_known_noise == (a.is_known_noise or b.is_known_noise)
-  claim result.is_exact == (a.is_exact and b.is_exact and rounded.is_exact)
-  claim if warns_of_noise(result.history, label) {
-    warns_of_noise(a.history, label) or warns_of_noise(b.history, label)
-  }
-
-  claim every warning: Warning {
-    if result.history.has(warning) and not a.history.has(warning) and not b.history.has(warning) {
-      (warning.trouble is :underflow and rounded.underflowed) or any i in 0..8 {
-        range_trouble(a.copies[i], b.copies[i], rounded.copies[i]) == warning.trouble
-      }
-    }
-  }
-
-  var history = a.history.union(b.history)
-  if rounded.underflowed { history.add(:underflow, label) }
-  if not rounded.is_finite {
-    for index, x in rounded.copies {
-      if range_trouble(a.copies[index], b.copies[index], x) is some(trouble) {
-        history.add(trouble, label)
-      }
-    }
-  }
-
-  Draft {
-    copies: rounded.copies,
-    is_exact: a.is_exact and b.is_exact and rounded.is_exact,
-    met_known_noise: a.is_known_noise or b.is_known_noise,
-    history,
-  }
-}
-
-// Only the operation that makes an infinity or a NaN is blamed, and not those that pass it on.
-fn range_trouble(a: F64, b: F64, outcome: F64) -> Trouble? {
-  if outcome.is_nan() {
-    return if a.is_nan() or b.is_nan() { none } else { :undefined }
-  }
-
-  if outcome.is_finite() or not a.is_finite() or not b.is_finite() { return none }
-  if a == 0.0 or b == 0.0 { :division_by_zero } else { :overflow }
-}
-
-// A cancellation is severe if it takes four leading digits, or the last that could be trusted. The
-// first test goes by size and not by `digits`, because the terms' copies may have been rounded
-// alike by chance, and then the sum's copies agree however wrong they are.
-fn is_severe_cancellation(a: Number, b: Number, sum: Number) -> Bool {
-  if sum.is_exact or not arithmetic.shrinks(a.copies, sum.copies, 10.0) { return false }
-  if a.is_noise() or b.is_noise() { return false }
-
-  arithmetic.shrinks(a.copies, sum.copies, 1e4) or sum.is_noise()
-}
