@@ -26,13 +26,12 @@ spec fn Number.gains_no_digits(self, a: Number, b: Number) -> Bool {
   if rules.straddle_zero(a.copies) and rules.straddle_zero(b.copies) { @digits() == 0 }
 }
 
-spec fn Number.descends_from(self, a: Number, b: Number, label: Str) -> Bool {
-  inherits_warnings(@history, a, b, label) and @remembers(a) and @remembers(b)
-}
+// Each of the next three says that a history keeps all that it inherits. They differ in what else
+// it may have.
 
-// A result has all its operands' warnings, and any other has the operation's own label. Only known
-// noise can be hidden.
-spec fn inherits_warnings(history: Warnings, a: Number, b: Number, label: Str) -> Bool {
+// Any new warning has the operation's label, and is only for hidden noise if there was some to
+// hide.
+spec fn adds_only_labeled_warnings(history: Warnings, a: Number, b: Number, label: Str) -> Bool {
   every warning: Warning {
     if a.history.has(warning) or b.history.has(warning) {
       history.has(warning)
@@ -44,17 +43,21 @@ spec fn inherits_warnings(history: Warnings, a: Number, b: Number, label: Str) -
   }
 }
 
-// An operation that doesn't round has no warning of its own, unless it hides known noise.
-spec fn Number.passes_on(self, a: Number, b: Number) -> Bool {
-  @descends_from(a, b, "") and every warning: Warning {
-    if @history.has(warning) {
+// An operation that doesn't round has no label, and no other trouble of its own.
+spec fn adds_only_hidden_noise(history: Warnings, a: Number, b: Number) -> Bool {
+  adds_only_labeled_warnings(history, a, b, "") and every warning: Warning {
+    if history.has(warning) {
       a.history.has(warning) or b.history.has(warning) or warning.trouble is :hidden_noise
     }
   }
 }
 
-spec fn Number.has_just(self, first: Warnings, second: Warnings) -> Bool {
+spec fn adds_no_warnings(history: Warnings, first: Warnings, second: Warnings) -> Bool {
   every warning: Warning {
-    @history.has(warning) == (first.has(warning) or second.has(warning))
+    history.has(warning) == (first.has(warning) or second.has(warning))
   }
+}
+
+spec fn warns_of_noise(history: Warnings, label: Str) -> Bool {
+  history.has(Warning { trouble: :function_of_noise, label })
 }

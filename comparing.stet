@@ -14,35 +14,35 @@ pub type Verdict {
 }
 
 pub fn Number.less_than(self, other: Number, label: Str = "") -> Verdict {
-  claim result.records(self, other, label) and result.remembers(self, other)
+  claim result.records(self, other, label) and result.remembers_noise_of(self, other)
   claim every i in 0..8 { result.votes[i] == (@copies[i] < other.copies[i]) }
 
   compare(self, other, label, (a, b) => a < b)
 }
 
 pub fn Number.at_most(self, other: Number, label: Str = "") -> Verdict {
-  claim result.records(self, other, label) and result.remembers(self, other)
+  claim result.records(self, other, label) and result.remembers_noise_of(self, other)
   claim every i in 0..8 { result.votes[i] == (@copies[i] <= other.copies[i]) }
 
   compare(self, other, label, (a, b) => a <= b)
 }
 
 pub fn Number.greater_than(self, other: Number, label: Str = "") -> Verdict {
-  claim result.records(self, other, label) and result.remembers(self, other)
+  claim result.records(self, other, label) and result.remembers_noise_of(self, other)
   claim every i in 0..8 { result.votes[i] == (@copies[i] > other.copies[i]) }
 
   compare(self, other, label, (a, b) => a > b)
 }
 
 pub fn Number.at_least(self, other: Number, label: Str = "") -> Verdict {
-  claim result.records(self, other, label) and result.remembers(self, other)
+  claim result.records(self, other, label) and result.remembers_noise_of(self, other)
   claim every i in 0..8 { result.votes[i] == (@copies[i] >= other.copies[i]) }
 
   compare(self, other, label, (a, b) => a >= b)
 }
 
 pub fn Number.equals(self, other: Number, label: Str = "") -> Verdict {
-  claim result.records(self, other, label) and result.remembers(self, other)
+  claim result.records(self, other, label) and result.remembers_noise_of(self, other)
   claim every i in 0..8 { result.votes[i] == (@copies[i] == other.copies[i]) }
 
   compare(self, other, label, (a, b) => a == b)
@@ -84,8 +84,8 @@ pub fn Verdict.choose(self, if_yes: Number, if_no: Number) -> Number {
   claim (@votes.has(true) and result.has_source(if_yes, @place))
     or (@votes.has(false) and result.has_source(if_no, @place))
   claim result.gains_no_digits(if_yes, if_no)
-  claim if @votes.has(true) { result.remembers(if_yes) }
-  claim if @votes.has(false) { result.remembers(if_no) }
+  claim if @votes.has(true) { result.remembers_noise_of(if_yes) }
+  claim if @votes.has(false) { result.remembers_noise_of(if_no) }
   claim every i in 0..8 {
     identical(result.copies[i], if @votes[i] { if_yes.copies[i] } else { if_no.copies[i] })
   }
@@ -127,7 +127,8 @@ pub fn Verdict.choose(self, if_yes: Number, if_no: Number) -> Number {
 // chose a branch or ended a loop.
 pub fn Number.after(self, verdict: Verdict) -> Number {
   claim identical(result.places, @places)
-  claim result.has_just(@history, verdict.history) and result.remembers(self)
+  claim adds_no_warnings(result.history, @history, verdict.history)
+  claim result.remembers_noise_of(self)
   claim identical(result.copies, @copies) and result.is_exact == @is_exact
 
   Number { ..self, history: @history.union(verdict.history) }
@@ -140,7 +141,8 @@ pub fn Number.min(self, other: Number) -> Number {
   claim Extreme.least.keeps_doubt(result.extent, @extent, other.extent)
   claim result.has_source(self, "") or result.has_source(other, "")
   claim result.gains_no_digits(self, other)
-  claim result.passes_on(self, other)
+  claim adds_only_hidden_noise(result.history, self, other)
+  claim result.remembers_noise_of(self) and result.remembers_noise_of(other)
   claim @is_close_call_with(other) or every i in 0..8 {
     (x, a, b) = (result.copies[i], @copies[i], other.copies[i])
     (identical(x, a) or identical(x, b))
@@ -167,7 +169,8 @@ pub fn Number.max(self, other: Number) -> Number {
   claim Extreme.greatest.keeps_doubt(result.extent, @extent, other.extent)
   claim result.has_source(self, "") or result.has_source(other, "")
   claim result.gains_no_digits(self, other)
-  claim result.passes_on(self, other)
+  claim adds_only_hidden_noise(result.history, self, other)
+  claim result.remembers_noise_of(self) and result.remembers_noise_of(other)
   claim @is_close_call_with(other) or every i in 0..8 {
     (x, a, b) = (result.copies[i], @copies[i], other.copies[i])
     (identical(x, a) or identical(x, b))

@@ -20,7 +20,7 @@ inline fn derive(a: Number, b: Number, rounded: Rounded, label: Str) -> Draft {
     rules.are_one_finite_value(rounded.copies)
   }
 
-  claim inherits_warnings(result.history, a, b, label)
+  claim adds_only_labeled_warnings(result.history, a, b, label)
   claim identical(result.copies, rounded.copies) and not result.is_known_noise
   claim result.met_known_noise == (a.is_known_noise or b.is_known_noise)
   claim result.is_exact == (a.is_exact and b.is_exact and rounded.is_exact)

@@ -4,7 +4,8 @@ part of doubt
 
 pub fn Number.sqrt(self, label: Str = "") -> Number uses RandomBits {
   claim RandomBits.next.calls.size == 1
-  claim result.descends_from(self, self, label)
+  claim adds_only_labeled_warnings(result.history, self, self, label)
+  claim result.remembers_noise_of(self)
   claim result.has_source(self, label)
   claim result.stays_near(i => @copies[i].sqrt(), @is_exact)
   claim if result.is_exact { @is_exact }
@@ -27,7 +28,8 @@ pub fn Number.sqrt(self, label: Str = "") -> Number uses RandomBits {
 // or underflow, and never the squares.
 pub fn Number.hypot(self, other: Number, label: Str = "") -> Number uses RandomBits {
   claim RandomBits.next.calls.size == 1
-  claim result.descends_from(self, other, label)
+  claim adds_only_labeled_warnings(result.history, self, other, label)
+  claim result.remembers_noise_of(self) and result.remembers_noise_of(other)
   claim result.has_source(self, label) or result.has_source(other, label)
   claim if result.is_exact { @is_exact and other.is_exact }
   claim every i in 0..8 {
@@ -73,7 +75,8 @@ pub fn Number.hypot(self, other: Number, label: Str = "") -> Number uses RandomB
 
 pub fn Number.pow(self, exponent: Number, label: Str = "") -> Number uses RandomBits {
   claim RandomBits.next.calls.size == 1
-  claim result.descends_from(self, exponent, label)
+  claim adds_only_labeled_warnings(result.history, self, exponent, label)
+  claim result.remembers_noise_of(self) and result.remembers_noise_of(exponent)
   claim result.has_source(self, label) or result.has_source(exponent, label)
   claim if exponent.copies.all(x => x > 0.0) { result.gains_no_digits(self, self) }
 
@@ -142,7 +145,8 @@ pub fn Number.pow(self, exponent: Number, label: Str = "") -> Number uses Random
 
 pub fn Number.ln(self, label: Str = "") -> Number uses RandomBits {
   claim RandomBits.next.calls.size == 1
-  claim result.descends_from(self, self, label)
+  claim adds_only_labeled_warnings(result.history, self, self, label)
+  claim result.remembers_noise_of(self)
   claim result.has_source(self, label)
   claim result.follows(self, x => x.ln(), 1.0, 0.0)
   claim if @is_noise() {
@@ -158,7 +162,8 @@ pub fn Number.ln(self, label: Str = "") -> Number uses RandomBits {
 
 pub fn Number.exp(self, label: Str = "") -> Number uses RandomBits {
   claim RandomBits.next.calls.size == 1
-  claim result.descends_from(self, self, label)
+  claim adds_only_labeled_warnings(result.history, self, self, label)
+  claim result.remembers_noise_of(self)
   claim result.has_source(self, label)
   claim result.follows(self, x => x.exp().clamp(0.0, F64.infinity()), 0.0, 1.0)
 
@@ -167,7 +172,8 @@ pub fn Number.exp(self, label: Str = "") -> Number uses RandomBits {
 
 pub fn Number.sin(self, label: Str = "") -> Number uses RandomBits {
   claim RandomBits.next.calls.size == 1
-  claim result.descends_from(self, self, label)
+  claim adds_only_labeled_warnings(result.history, self, self, label)
+  claim result.remembers_noise_of(self)
   claim result.has_source(self, label)
   claim result.follows(self, x => x.sin_full_range().clamp(-1.0, 1.0), 0.0, 0.0)
   claim if warns_of_noise(result.history, label) and not warns_of_noise(@history, label) {
@@ -183,7 +189,8 @@ pub fn Number.sin(self, label: Str = "") -> Number uses RandomBits {
 
 pub fn Number.cos(self, label: Str = "") -> Number uses RandomBits {
   claim RandomBits.next.calls.size == 1
-  claim result.descends_from(self, self, label)
+  claim adds_only_labeled_warnings(result.history, self, self, label)
+  claim result.remembers_noise_of(self)
   claim result.has_source(self, label)
   claim result.follows(self, x => x.cos_full_range().clamp(-1.0, 1.0), 0.0, 1.0)
   claim if warns_of_noise(result.history, label) and not warns_of_noise(@history, label) {
@@ -199,7 +206,8 @@ pub fn Number.cos(self, label: Str = "") -> Number uses RandomBits {
 
 pub fn Number.atan(self, label: Str = "") -> Number uses RandomBits {
   claim RandomBits.next.calls.size == 1
-  claim result.descends_from(self, self, label)
+  claim adds_only_labeled_warnings(result.history, self, self, label)
+  claim result.remembers_noise_of(self)
   claim result.has_source(self, label)
   claim result.follows(self, x => x.atan(), 0.0, 0.0)
 
@@ -209,10 +217,6 @@ pub fn Number.atan(self, label: Str = "") -> Number uses RandomBits {
 // To a function that repeats, a number is noise once its units are in doubt, however many digits it
 // has. The copies of the result may then agree by luck, with the truth nowhere near them.
 fn Number.may_skip_periods(self) -> Bool { @extent.high - @extent.low >= 1.0 }
-
-spec fn warns_of_noise(history: Warnings, label: Str) -> Bool {
-  history.has(Warning { trouble: :function_of_noise, label })
-}
 
 // The function's only exact result is `value`, at the argument `point`. Any other copy is the
 // library's answer for its own argument, or next to that.
@@ -245,7 +249,7 @@ spec fn Number.doubts(self, answer: F64) -> Bool {
 fn Number.apply(self, function: pure fn(F64) -> Bracket, label: Str) -> Draft {
   spec first = function(@copies[0])
 
-  claim inherits_warnings(result.history, self, self, label)
+  claim adds_only_labeled_warnings(result.history, self, self, label)
   claim result.met_known_noise == @is_known_noise
   claim if warns_of_noise(result.history, label) { warns_of_noise(@history, label) }
   claim every i in 0..8 {

@@ -53,10 +53,10 @@ fn Number.brings_no_digits(self) -> Bool { @is_noise() or @is_exact_zero() }
 
 // Known noise is never silently forgotten. Warnings are never lost either, so whatever it had a
 // part in is noise or has a warning.
-spec fn Number.remembers(self, operand: Number) -> Bool {
+spec fn Number.remembers_noise_of(self, operand: Number) -> Bool {
   if operand.is_known_noise { @is_known_noise or not @history.is_empty() }
 }
 
-spec fn Verdict.remembers(self, a: Number, b: Number) -> Bool {
+spec fn Verdict.remembers_noise_of(self, a: Number, b: Number) -> Bool {
   if a.is_known_noise or b.is_known_noise { not @history.is_empty() }
 }

@@ -4,7 +4,8 @@ part of doubt
 
 pub fn Number.plus(self, other: Number, label: Str = "") -> Number uses RandomBits {
   claim RandomBits.next.calls.size == 1
-  claim result.descends_from(self, other, label)
+  claim adds_only_labeled_warnings(result.history, self, other, label)
+  claim result.remembers_noise_of(self) and result.remembers_noise_of(other)
   claim result.has_source(self, label) or result.has_source(other, label)
   claim result.stays_near(i => @copies[i] + other.copies[i], @is_exact and other.is_exact)
   claim if result.is_exact { @is_exact and other.is_exact }
@@ -38,7 +39,8 @@ fn is_severe_cancellation(a: Number, b: Number, sum: Number) -> Bool {
 
 pub fn Number.minus(self, other: Number, label: Str = "") -> Number uses RandomBits {
   claim RandomBits.next.calls.size == 1
-  claim result.descends_from(self, other, label)
+  claim adds_only_labeled_warnings(result.history, self, other, label)
+  claim result.remembers_noise_of(self) and result.remembers_noise_of(other)
   claim result.has_source(self, label) or result.has_source(other, label)
   claim result.stays_near(i => @copies[i] - other.copies[i], @is_exact and other.is_exact)
   claim if result.is_exact { @is_exact and other.is_exact }
@@ -61,7 +63,8 @@ pub fn Number.minus(self, other: Number, label: Str = "") -> Number uses RandomB
 
 pub fn Number.times(self, other: Number, label: Str = "") -> Number uses RandomBits {
   claim RandomBits.next.calls.size == 1
-  claim result.descends_from(self, other, label)
+  claim adds_only_labeled_warnings(result.history, self, other, label)
+  claim result.remembers_noise_of(self) and result.remembers_noise_of(other)
   claim result.has_source(self, label) or result.has_source(other, label)
   claim result.stays_near(i => @copies[i] * other.copies[i], @is_exact and other.is_exact)
   claim if @is_noise() and other.is_noise() {
@@ -96,7 +99,8 @@ pub fn Number.times(self, other: Number, label: Str = "") -> Number uses RandomB
 
 pub fn Number.over(self, divisor: Number, label: Str = "") -> Number uses RandomBits {
   claim RandomBits.next.calls.size == 1
-  claim result.descends_from(self, divisor, label)
+  claim adds_only_labeled_warnings(result.history, self, divisor, label)
+  claim result.remembers_noise_of(self) and result.remembers_noise_of(divisor)
   claim result.has_source(self, label) or result.has_source(divisor, label)
   claim result.stays_near(i => @copies[i] / divisor.copies[i], @is_exact and divisor.is_exact)
   claim if divisor.is_noise() {
@@ -126,7 +130,8 @@ pub fn Number.over(self, divisor: Number, label: Str = "") -> Number uses Random
 
 pub fn Number.negated(self) -> Number {
   claim result.has_source(self, "")
-  claim result.has_just(@history, @history) and result.remembers(self)
+  claim adds_no_warnings(result.history, @history, @history)
+  claim result.remembers_noise_of(self)
   claim every i in 0..8 { identical(result.copies[i], -@copies[i]) }
   claim result.is_exact == @is_exact
 
@@ -137,7 +142,8 @@ pub fn Number.negated(self) -> Number {
 
 pub fn Number.abs(self) -> Number {
   claim result.has_source(self, "")
-  claim result.passes_on(self, self)
+  claim adds_only_hidden_noise(result.history, self, self)
+  claim result.remembers_noise_of(self)
   claim every i in 0..8 { identical(result.copies[i], @copies[i].abs()) }
   claim result.is_exact == @is_exact
 
