@@ -115,6 +115,8 @@ pub fn parse(text: Str, label: Str = "") -> Number fails BadDecimal uses RandomB
 pub fn Number.value(self) -> F64 {
   claim if @is_exact { result == @copies[0] }
 
+  // The stored extent won't do for copies that are zeros of both signs. Its sign then depends on
+  // how the number was made, and the value's should depend only on the copies.
   Extent.of(@copies).middle()
 }
 

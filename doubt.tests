@@ -118,6 +118,13 @@ test "the value is halfway between the extreme copies, wherever they are" {
   expect with_copies(values).value() == 3.0
 }
 
+test "zeros of both signs have one value, however they were made" with RandomBits = Seeded(1) {
+  zero = exact(0).times(between(-1.0, 1.0, each(0..8)))
+  for number in [zero, zero.negated(), with_copies(zero.copies).negated()] {
+    expect number.value().bits() == (-0.0).bits()
+  }
+}
+
 test "one copy that's infinite or NaN makes a number noise, as does one that isn't" {
   (odd, index) = (each(F64.infinity(), -F64.infinity(), F64.nan()), each(0..8))
   expect "{between(1.0, odd, index)}" == "noise" and "{between(odd, 1.0, index)}" == "noise"
