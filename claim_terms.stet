@@ -17,7 +17,7 @@ spec fn Number.stays_near(self, plain: pure fn(Index) -> F64, has_exact_operands
 }
 
 // The lowest and highest copies depend only on the text, and not on the bits.
-internal spec fn Number.spans_decimal(self, text: Str) -> Bool {
+spec fn Number.spans_decimal(self, text: Str) -> Bool {
   decimal_text.read(text) is some(ends) and @extent.low == ends.below and @extent.high == ends.above
 }
 

@@ -1,4 +1,4 @@
-// Comparisons, which each copy makes for itself.
+// Comparisons, which each copy makes for itself, and the choices that follow from them.
 
 part of doubt
 
@@ -134,76 +134,6 @@ pub fn Number.after(self, verdict: Verdict) -> Number {
   Number { ..self, history: @history.union(verdict.history) }
 }
 
-// A close call isn't trouble for `min` and `max`, since either choice gives much the same value.
-// But an exact number only stays exact if it beats a rounded one in every copy. A copy that ties
-// may have been rounded there from the other side.
-pub fn Number.min(self, other: Number) -> Number {
-  claim Extreme.least.keeps_doubt(result.extent, @extent, other.extent)
-  claim result.has_source(self, "") or result.has_source(other, "")
-  claim result.gains_no_digits(self, other)
-  claim adds_only_hidden_noise(result.history, self, other)
-  claim result.remembers_noise_of(self) and result.remembers_noise_of(other)
-  claim @is_close_call_with(other) or every i in 0..8 {
-    (x, a, b) = (result.copies[i], @copies[i], other.copies[i])
-    (identical(x, a) or identical(x, b))
-      and if a.is_nan() or b.is_nan() { x.is_nan() } else { x <= a and x <= b }
-  }
-
-  claim every i in 0..8 {
-    @copies.has(result.copies[i]) or other.copies.has(result.copies[i]) or result.copies[i].is_nan()
-  }
-
-  // An exact bound holds for every copy.
-  claim if @is_exact { not result.copies.any(x => x > @copies[0]) }
-  claim if other.is_exact { not result.copies.any(x => x > other.copies[0]) }
-
-  claim result.is_exact
-    == ((@is_exact and other.is_exact)
-      or (@is_exact and @is_below(other))
-      or (other.is_exact and other.is_below(self)))
-
-  extreme(self, other, :least)
-}
-
-pub fn Number.max(self, other: Number) -> Number {
-  claim Extreme.greatest.keeps_doubt(result.extent, @extent, other.extent)
-  claim result.has_source(self, "") or result.has_source(other, "")
-  claim result.gains_no_digits(self, other)
-  claim adds_only_hidden_noise(result.history, self, other)
-  claim result.remembers_noise_of(self) and result.remembers_noise_of(other)
-  claim @is_close_call_with(other) or every i in 0..8 {
-    (x, a, b) = (result.copies[i], @copies[i], other.copies[i])
-    (identical(x, a) or identical(x, b))
-      and if a.is_nan() or b.is_nan() { x.is_nan() } else { x >= a and x >= b }
-  }
-
-  claim every i in 0..8 {
-    @copies.has(result.copies[i]) or other.copies.has(result.copies[i]) or result.copies[i].is_nan()
-  }
-
-  // An exact bound holds for every copy.
-  claim if @is_exact { not result.copies.any(x => x < @copies[0]) }
-  claim if other.is_exact { not result.copies.any(x => x < other.copies[0]) }
-
-  claim result.is_exact
-    == ((@is_exact and other.is_exact)
-      or (@is_exact and other.is_below(self))
-      or (other.is_exact and @is_below(other)))
-
-  extreme(self, other, :greatest)
-}
-
-spec fn Number.is_close_call_with(self, other: Number) -> Bool {
-  @extent.low < @extent.high
-    and other.extent.low < other.extent.high
-    and not @is_below(other)
-    and not other.is_below(self)
-}
-
-spec fn Number.is_below(self, other: Number) -> Bool {
-  every i in 0..8 { @copies[i] < other.copies[i] }
-}
-
 // A verdict has the warnings of both numbers, and one more if its votes differ, or if known noise
 // would otherwise leave it with none. If they differ, it keeps its label too.
 spec fn Verdict.records(self, a: Number, b: Number, label: Str) -> Bool {
@@ -232,24 +162,6 @@ fn compare(a: Number, b: Number, label: Str, holds: pure fn(F64, F64) -> Bool) -
 
   history.add(:unstable_comparison, label)
   Verdict { votes, history, place: label }
-}
-
-inline fn extreme(a: Number, b: Number, wanted: Extreme) -> Number {
-  is_a_chosen = wanted.chooses(a.copies, b.copies)
-  is_b_chosen = wanted.chooses(b.copies, a.copies)
-  var found = Draft {
-    copies: wanted.settle(a.copies, a.extent, b.copies, b.extent),
-    is_exact: (a.is_exact or not is_a_chosen) and (b.is_exact or not is_b_chosen),
-    met_known_noise: a.is_known_noise or b.is_known_noise,
-    history: a.history.union(b.history),
-  }
-
-  found.set_known_noise(
-    are_signs_hidden(wanted.winners(a.copies, b.copies), a, b)
-      or (a.stays_noise_with(b) and is_a_chosen)
-      or (b.stays_noise_with(a) and is_b_chosen)
-  )
-  found.finish_choice(a, b, is_a_chosen, is_b_chosen, "")
 }
 
 fn vote(a: Number, b: Number, holds: pure fn(F64, F64) -> Bool) -> [Bool; copy_count] {

@@ -6,7 +6,7 @@
 
 pub module
 
-part claim_terms, comparing, draft, functions, known_noise, losses, operators
+part claim_terms, comparing, draft, extremes, functions, known_noise, losses, operators
 
 must only panic explicitly
 
@@ -17,7 +17,6 @@ import ./src/copies { Copies, Index, Rounded, copy_count }
 import ./src/decimal_text
 import ./src/digits { Extent }
 import ./src/elementary
-import ./src/extremes { Extreme }
 import ./src/places { Places }
 import ./src/rules
 import ./src/warnings { Warnings }
