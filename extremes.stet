@@ -90,7 +90,7 @@ inline fn Extreme.favors(self, a: F64, b: F64) -> Bool {
   (if self is :least { a <= b } else { a >= b }) or a.is_nan()
 }
 
-inline fn Extreme.of(self, a: F64, b: F64) -> F64 {
+inline fn Extreme.better_of(self, a: F64, b: F64) -> F64 {
   if @favors(a, b) { a } else { b }
 }
 
@@ -101,7 +101,7 @@ inline fn Extreme.winners(self, a: Copies, b: Copies) -> Copies {
   }
 
   var winners = a
-  for index in 0..copy_count { winners[index] = @of(a[index], b[index]) }
+  for index in 0..copy_count { winners[index] = @better_of(a[index], b[index]) }
   winners
 }
 
@@ -116,8 +116,8 @@ inline fn Extreme.chooses(self, a: Copies, b: Copies) -> Bool {
   false
 }
 
-// Returns the winners, except that in a close call the number whose worst copies are better keeps
-// those.
+// Returns the result's copies. They're the winners, except in a close call. That's where some copy
+// chooses each number, and neither has a NaN or copies that are all equal.
 inline fn Extreme.settle(self, a: Copies, a_extent: Extent, b: Copies, b_extent: Extent) -> Copies {
   proved require a_extent.fits(a), b_extent.fits(b)
 
@@ -132,16 +132,27 @@ inline fn Extreme.settle(self, a: Copies, a_extent: Extent, b: Copies, b_extent:
   if not @chooses(b, a) { return a }
   if not @chooses(a, b) { return b }
 
+  // A number whose copies are all equal may be a bound, which every copy has to respect.
   winners = @winners(a, b)
   if not (a_extent.has_width() and b_extent.has_width()) { return winners }
 
-  (low, high) = (@of(a_extent.low, b_extent.low), @of(a_extent.high, b_extent.high))
+  (low, high) = (@better_of(a_extent.low, b_extent.low), @better_of(a_extent.high, b_extent.high))
   match self {
-    :least => hold_back(winners, low, if a_extent.high == high { a } else { b }, high)
-    :greatest => hold_back(winners, high, if a_extent.low == low { a } else { b }, low)
+    :least => {
+      leader = if a_extent.high == high { a } else { b }
+      hold_back(winners, best: low, leader: leader, worst: high)
+    }
+    :greatest => {
+      leader = if a_extent.low == low { a } else { b }
+      hold_back(winners, best: high, leader: leader, worst: low)
+    }
   }
 }
 
+// Returns a close call's copies, which have to span from `best` to `worst`. `best` is the best copy
+// of either number. `leader` is the number whose worst copy is better, and `worst` is that copy, so
+// the true extreme is no worse. The winners may all have beaten it, so the leader's worst copies
+// are put back in their place.
 fn hold_back(winners: Copies, best: F64, leader: Copies, worst: F64) -> Copies {
   proved require winners.has(best), leader.has(worst)
 
@@ -160,6 +171,8 @@ fn hold_back(winners: Copies, best: F64, leader: Copies, worst: F64) -> Copies {
     if x == worst and index != spared { held[index] = x }
   }
 
+  // If `worst` is still missing, the leader's only such copy was at the spared place, so it goes in
+  // the next. Whatever it replaces, the spared copy still has `best`.
   if not held.has(worst) { held[(spared + 1) % copy_count] = leader[spared] }
   held
 }
