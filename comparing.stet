@@ -111,16 +111,20 @@ pub fn Verdict.choose(self, if_yes: Number, if_no: Number) -> Number {
     }
   }
 
+  (is_yes_chosen, is_no_chosen) = (@votes.has(true), @votes.has(false))
+
+  // A firm verdict hands its number on as it is, unless that's known noise, which may end here.
+  if not is_no_chosen and not if_yes.is_known_noise { return if_yes.after(self) }
+  if not is_yes_chosen and not if_no.is_known_noise { return if_no.after(self) }
+
   var chosen = select(@votes, if_yes, if_no)
   chosen.history = chosen.history.union(@history)
-  chosen.met_known_noise =
-    (if_yes.is_known_noise and @votes.has(true)) or (if_no.is_known_noise and @votes.has(false))
-  chosen.set_known_noise(
-    are_signs_hidden(chosen.copies, if_yes, if_no)
-      or (if_yes.stays_noise_with(if_no) and @votes.has(true))
-      or (if_no.stays_noise_with(if_yes) and @votes.has(false))
-  )
-  chosen.finish_choice(if_yes, if_no, @votes.has(true), @votes.has(false), @place)
+  chosen.set_known_noise(is_noisy_choice(chosen.copies, if_yes, if_no, is_yes_chosen, is_no_chosen))
+  if is_yes_chosen and is_no_chosen {
+    chosen.finish(if_yes, if_no, wider(if_yes, if_no), @place)
+  } else {
+    chosen.finish_unary(if is_yes_chosen { if_yes } else { if_no }, @place)
+  }
 }
 
 // Returns this number with the warnings of a comparison that it depends on, such as the one that
@@ -154,14 +158,20 @@ spec fn Verdict.records(self, a: Number, b: Number, label: Str) -> Bool {
 
 fn compare(a: Number, b: Number, label: Str, holds: pure fn(F64, F64) -> Bool) -> Verdict {
   votes = vote(a, b, holds)
-  var history = a.history.union(b.history)
   if answer_of(votes) is not :unstable {
-    hides_noise = a.is_known_noise or b.is_known_noise
-    return Verdict { votes, history: noting_hidden_noise(history, hides_noise, label) }
+    return Verdict { votes, history: warnings_of_firm_call(a, b, label) }
   }
 
+  var history = a.history.union(b.history)
   history.add(:unstable_comparison, label)
   Verdict { votes, history, place: label }
+}
+
+// Returns the warnings of a comparison on which all the copies agree.
+inline fn warnings_of_firm_call(a: Number, b: Number, label: Str) -> Warnings {
+  var history = a.history.union(b.history)
+  warn_of_hidden_noise(edit history, a, b, label)
+  history
 }
 
 fn vote(a: Number, b: Number, holds: pure fn(F64, F64) -> Bool) -> [Bool; copy_count] {

@@ -107,7 +107,7 @@ pub fn parse(text: Str, label: Str = "") -> Number fails BadDecimal uses RandomB
   if rounded.underflowed { history.add(:underflow, label) }
   if not rounded.is_finite { history.add(:overflow, label) }
   draft = Draft { copies: rounded.copies, is_exact: rounded.is_exact, history }
-  draft.finish(Places.empty(), label)
+  draft.into_number(Places.empty(), label)
 }
 
 // Returns the best estimate as a plain float, which is halfway between the extreme copies.

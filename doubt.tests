@@ -4,7 +4,10 @@ import ./tests/fractions { Fraction, edge_floats, is_right, random_float, read_p
 
 // Makes a rounded number with no warnings. The tests in tests/ use it for their operands.
 pub fn with_copies(values: [F64; 8], label: Str = "") -> Number {
-  Draft { copies: values, is_exact: false, history: Warnings.empty() }.finish(Places.empty(), label)
+  Draft { copies: values, is_exact: false, history: Warnings.empty() }.into_number(
+    Places.empty(),
+    label,
+  )
 }
 
 // A caller can't tell known noise from other noise until a later result has hidden it.

@@ -1,15 +1,9 @@
-// A result that its operation is still working on.
+// A result that its operation is still working on. The operation makes a draft, adds its own
+// warnings, says whether it's known noise, and then finishes it.
 
 part of doubt
 
-type Draft {
-  copies: Copies,
-  is_exact: Bool,
-  is_known_noise: Bool = false,
-  // Whether an operand that had a part in it was known noise.
-  met_known_noise: Bool = false,
-  history: Warnings,
-}
+type Draft { copies: Copies, is_exact: Bool, is_known_noise: Bool = false, history: Warnings }
   claim if @is_exact { rules.are_one_finite_value(@copies) }
   claim if @is_known_noise { not @is_exact and not rules.are_one_infinity_or_nan(@copies) }
 
@@ -22,7 +16,6 @@ inline fn derive(a: Number, b: Number, rounded: Rounded, label: Str) -> Draft {
 
   claim adds_only_labeled_warnings(result.history, a, b, label)
   claim identical(result.copies, rounded.copies) and not result.is_known_noise
-  claim result.met_known_noise == (a.is_known_noise or b.is_known_noise)
   claim result.is_exact == (a.is_exact and b.is_exact and rounded.is_exact)
   claim if warns_of_noise(result.history, label) {
     warns_of_noise(a.history, label) or warns_of_noise(b.history, label)
@@ -49,7 +42,6 @@ inline fn derive(a: Number, b: Number, rounded: Rounded, label: Str) -> Draft {
   Draft {
     copies: rounded.copies,
     is_exact: a.is_exact and b.is_exact and rounded.is_exact,
-    met_known_noise: a.is_known_noise or b.is_known_noise,
     history,
   }
 }
@@ -64,8 +56,19 @@ fn range_trouble(a: F64, b: F64, outcome: F64) -> Trouble? {
   if a == 0.0 or b == 0.0 { :division_by_zero } else { :overflow }
 }
 
+// Finishes a result that a and b both had a part in. `source` is one of them.
+inline fn Draft.finish(take self, a: Number, b: Number, source: Number, label: Str) -> Number {
+  if not @is_known_noise { warn_of_hidden_noise(edit @history, a, b, label) }
+  @into_number(source.places, label)
+}
+
+// Finishes a result that only one number had a part in.
+inline fn Draft.finish_unary(take self, operand: Number, label: Str) -> Number {
+  @finish(operand, operand, operand, label)
+}
+
 // Gives each lost digit a place, from the source's places or else the operation's label.
-inline fn Draft.finish(take self, source: Places, label: Str) -> Number {
+inline fn Draft.into_number(take self, source: Places, label: Str) -> Number {
   extent = if @is_exact { Extent.at(@copies[0]) } else { Extent.of(@copies) }
   prove extent.fits(@copies) by { cases @is_exact }
 
@@ -74,31 +77,8 @@ inline fn Draft.finish(take self, source: Places, label: Str) -> Number {
     copies: @copies,
     is_exact: @is_exact,
     is_known_noise: @is_known_noise,
-    history: noting_hidden_noise(@history, @met_known_noise and not @is_known_noise, label),
+    history: @history,
     places: source.passed_on(lost, label),
     extent,
-  }
-}
-
-// Finishes a minimum, a maximum or a choice. A number is chosen if any copy chose it.
-inline fn Draft.finish_choice(
-  take self,
-  a: Number,
-  b: Number,
-  is_a_chosen: Bool,
-  is_b_chosen: Bool,
-  label: Str,
-) -> Number {
-  if is_a_chosen and is_b_chosen { return @finish(wider(a, b).places, label) }
-
-  // Every copy is the source's, so the digits can only differ if its known noise has ended.
-  source = if is_a_chosen { a } else { b }
-  if source.is_known_noise {
-    @finish(source.places, label)
-  } else {
-    Number {
-      ..source,
-      history: noting_hidden_noise(@history, @met_known_noise and not @is_known_noise, label),
-    }
   }
 }

@@ -70,19 +70,28 @@ pub fn Number.max(self, other: Number) -> Number {
 inline fn extreme(a: Number, b: Number, wanted: Extreme) -> Number {
   is_a_chosen = wanted.chooses(a.copies, b.copies)
   is_b_chosen = wanted.chooses(b.copies, a.copies)
+
+  // A number that wins in every copy is handed on as it is, unless it's known noise, which may end
+  // here.
+  if not is_b_chosen and not a.is_known_noise {
+    return Number { ..a, history: warnings_of_firm_call(a, b, "") }
+  }
+
+  if not is_a_chosen and not b.is_known_noise {
+    return Number { ..b, history: warnings_of_firm_call(a, b, "") }
+  }
+
   var found = Draft {
     copies: wanted.settle(a.copies, a.extent, b.copies, b.extent),
     is_exact: (a.is_exact or not is_a_chosen) and (b.is_exact or not is_b_chosen),
-    met_known_noise: a.is_known_noise or b.is_known_noise,
     history: a.history.union(b.history),
   }
 
-  found.set_known_noise(
-    are_signs_hidden(wanted.winners(a.copies, b.copies), a, b)
-      or (a.stays_noise_with(b) and is_a_chosen)
-      or (b.stays_noise_with(a) and is_b_chosen)
-  )
-  found.finish_choice(a, b, is_a_chosen, is_b_chosen, "")
+  winners = wanted.winners(a.copies, b.copies)
+  found.set_known_noise(is_noisy_choice(winners, a, b, is_a_chosen, is_b_chosen))
+
+  source = if not is_b_chosen { a } else if not is_a_chosen { b } else { wider(a, b) }
+  found.finish(a, b, source, "")
 }
 
 // Whether a is as good as b, or better. A NaN wins, so that it's passed on.

@@ -21,7 +21,7 @@ pub fn Number.sqrt(self, label: Str = "") -> Number uses RandomBits {
   var root = derive(self, self, arithmetic.square_root(@copies, RandomBits.next()), label)
   if @is_noise() { root.history.add(:function_of_noise, label) }
   root.set_known_noise(@is_known_noise)
-  root.finish(@places, label)
+  root.finish_unary(self, label)
 }
 
 // Returns the square root of the sum of two numbers' squares. Only the length itself can overflow
@@ -66,11 +66,11 @@ pub fn Number.hypot(self, other: Number, label: Str = "") -> Number uses RandomB
   var length = derive(self, other, rounded, label)
 
   // A length that's in range may not warn, so it can't end known noise that has no warning yet.
-  is_unwarned = length.met_known_noise and length.history.is_empty()
+  is_unwarned = has_unwarned_noise(length.history, self, other)
   length.set_known_noise(
     is_unwarned or @spoils_length_with(other) or other.spoils_length_with(self)
   )
-  length.finish(wider(self, other).places, label)
+  length.finish(self, other, wider(self, other), label)
 }
 
 pub fn Number.pow(self, exponent: Number, label: Str = "") -> Number uses RandomBits {
@@ -140,7 +140,7 @@ pub fn Number.pow(self, exponent: Number, label: Str = "") -> Number uses Random
 
   hides_noise = is_positive and (@is_known_noise or are_signs_hidden(power.copies, self, self))
   power.set_known_noise(is_sign_lost or hides_noise)
-  power.finish(poorer(self, exponent).places, label)
+  power.finish(self, exponent, poorer(self, exponent), label)
 }
 
 pub fn Number.ln(self, label: Str = "") -> Number uses RandomBits {
@@ -155,7 +155,7 @@ pub fn Number.ln(self, label: Str = "") -> Number uses RandomBits {
 
   var logarithm = @apply(elementary.ln, label)
   if @is_noise() { logarithm.history.add(:function_of_noise, label) }
-  logarithm.finish(@places, label)
+  logarithm.finish_unary(self, label)
 }
 
 // Unlike those above, the rest are smooth around zero, so noise there does them no harm.
@@ -167,7 +167,7 @@ pub fn Number.exp(self, label: Str = "") -> Number uses RandomBits {
   claim result.has_source(self, label)
   claim result.follows(self, x => x.exp().clamp(0.0, F64.infinity()), 0.0, 1.0)
 
-  @apply(elementary.exp, label).finish(@places, label)
+  @apply(elementary.exp, label).finish_unary(self, label)
 }
 
 pub fn Number.sin(self, label: Str = "") -> Number uses RandomBits {
@@ -184,7 +184,7 @@ pub fn Number.sin(self, label: Str = "") -> Number uses RandomBits {
   is_angle_lost = @may_skip_periods()
   if is_angle_lost { sine.history.add(:function_of_noise, label) }
   sine.set_known_noise(is_angle_lost)
-  sine.finish(@places, label)
+  sine.finish_unary(self, label)
 }
 
 pub fn Number.cos(self, label: Str = "") -> Number uses RandomBits {
@@ -201,7 +201,7 @@ pub fn Number.cos(self, label: Str = "") -> Number uses RandomBits {
   is_angle_lost = @may_skip_periods()
   if is_angle_lost { cosine.history.add(:function_of_noise, label) }
   cosine.set_known_noise(is_angle_lost)
-  cosine.finish(@places, label)
+  cosine.finish_unary(self, label)
 }
 
 pub fn Number.atan(self, label: Str = "") -> Number uses RandomBits {
@@ -211,7 +211,7 @@ pub fn Number.atan(self, label: Str = "") -> Number uses RandomBits {
   claim result.has_source(self, label)
   claim result.follows(self, x => x.atan(), 0.0, 0.0)
 
-  @apply(elementary.atan, label).finish(@places, label)
+  @apply(elementary.atan, label).finish_unary(self, label)
 }
 
 // To a function that repeats, a number is noise once its units are in doubt, however many digits it
@@ -250,7 +250,6 @@ fn Number.apply(self, function: pure fn(F64) -> Bracket, label: Str) -> Draft {
   spec first = function(@copies[0])
 
   claim adds_only_labeled_warnings(result.history, self, self, label)
-  claim result.met_known_noise == @is_known_noise
   claim if warns_of_noise(result.history, label) { warns_of_noise(@history, label) }
   claim every i in 0..8 {
     ends = function(@copies[i])

@@ -8,11 +8,15 @@ inline fn Draft.set_known_noise(edit self, has_cause: Bool) {
   @is_known_noise = has_cause and not @is_exact and not are_one_infinity_or_nan(@copies)
 }
 
-// Once a result or a verdict no longer shows that known noise had a part in it, only a warning can.
-// Any warning will do, and most noise has one from the step that made it.
-inline fn noting_hidden_noise(take history: Warnings, is_hidden: Bool, label: Str) -> Warnings {
-  if is_hidden and history.is_empty() { history.add(:hidden_noise, label) }
-  history
+// A result or a verdict hides known noise if that had a part in it, and it isn't known noise
+// itself. Only a warning can then show it. Any will do, and most noise has one from the step that
+// made it.
+inline fn warn_of_hidden_noise(edit history: Warnings, a: Number, b: Number, label: Str) {
+  if has_unwarned_noise(history, a, b) { history.add(:hidden_noise, label) }
+}
+
+inline fn has_unwarned_noise(history: Warnings, a: Number, b: Number) -> Bool {
+  (a.is_known_noise or b.is_known_noise) and history.is_empty()
 }
 
 inline fn are_one_infinity_or_nan(values: Copies) -> Bool {
@@ -42,6 +46,20 @@ inline fn have_both_signs(values: Copies) -> Bool {
 // Whether this is known noise, and the other number has no digits to bring to a sum or a choice.
 fn Number.stays_noise_with(self, other: Number) -> Bool {
   @is_known_noise and other.brings_no_digits()
+}
+
+// This is for `min`, `max` and `choose`. `picks` has what each copy chose, and a number is chosen
+// if any copy chose it.
+inline fn is_noisy_choice(
+  picks: Copies,
+  a: Number,
+  b: Number,
+  is_a_chosen: Bool,
+  is_b_chosen: Bool,
+) -> Bool {
+  are_signs_hidden(picks, a, b)
+    or (is_a_chosen and a.stays_noise_with(b))
+    or (is_b_chosen and b.stays_noise_with(a))
 }
 
 // The same goes for a hypotenuse, which also hides that a side's copies differ in sign.

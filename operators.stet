@@ -22,7 +22,7 @@ pub fn Number.plus(self, other: Number, label: Str = "") -> Number uses RandomBi
   var draft = derive(self, other, arithmetic.sum(@copies, other.copies, RandomBits.next()), label)
   draft.set_known_noise(@stays_noise_with(other) or other.stays_noise_with(self))
 
-  var sum = draft.finish(wider(self, other).places, label)
+  var sum = draft.finish(self, other, wider(self, other), label)
   if is_severe_cancellation(self, other, sum) { sum.history.add(:cancellation, label) }
   sum
 }
@@ -94,7 +94,7 @@ pub fn Number.times(self, other: Number, label: Str = "") -> Number uses RandomB
 
   hides_signs = are_signs_hidden(product.copies, self, other)
   product.set_known_noise(@is_known_noise or other.is_known_noise or hides_signs)
-  product.finish(poorer(self, other).places, label)
+  product.finish(self, other, poorer(self, other), label)
 }
 
 pub fn Number.over(self, divisor: Number, label: Str = "") -> Number uses RandomBits {
@@ -125,7 +125,7 @@ pub fn Number.over(self, divisor: Number, label: Str = "") -> Number uses Random
   }
 
   quotient.set_known_noise(@is_known_noise)
-  quotient.finish(poorer(self, divisor).places, label)
+  quotient.finish(self, divisor, poorer(self, divisor), label)
 }
 
 pub fn Number.negated(self) -> Number {
@@ -155,13 +155,7 @@ pub fn Number.abs(self) -> Number {
   if @extent.high < 0.0 { return @negated() }
 
   sizes = copies.map(@copies, x => x.abs())
-  var size = Draft {
-    copies: sizes,
-    is_exact: @is_exact,
-    met_known_noise: @is_known_noise,
-    history: @history,
-  }
-
+  var size = Draft { copies: sizes, is_exact: @is_exact, history: @history }
   size.set_known_noise(@is_known_noise or are_signs_hidden(sizes, self, self))
-  size.finish(@places, "")
+  size.finish_unary(self, "")
 }
