@@ -64,12 +64,7 @@ pub fn Number.hypot(self, other: Number, label: Str = "") -> Number uses RandomB
 
   rounded = arithmetic.hypotenuse(@copies, other.copies, RandomBits.next())
   var length = derive(self, other, rounded, label)
-
-  // A length that's in range may not warn, so it can't end known noise that has no warning yet.
-  is_unwarned = has_unwarned_noise(length.history, self, other)
-  length.set_known_noise(
-    is_unwarned or @spoils_length_with(other) or other.spoils_length_with(self)
-  )
+  length.set_known_noise(is_noisy_length(length.history, self, other))
   length.finish(self, other, wider(self, other), label)
 }
 
@@ -125,12 +120,11 @@ pub fn Number.pow(self, exponent: Number, label: Str = "") -> Number uses Random
     first.below < first.above
   }
 
-  // A negative number's powers alternate in sign.
-  is_sign_lost = @copies.any(x => x < 0.0) and exponent.may_skip_periods()
-  if @is_noise() or is_sign_lost { power.history.add(:function_of_noise, label) }
+  if @is_noise() or is_sign_of_power_lost(self, exponent) {
+    power.history.add(:function_of_noise, label)
+  }
 
-  is_positive = exponent.copies.all(x => x > 0.0)
-  if @is_exact_zero() and is_positive and exponent.digits() > 0 {
+  if @is_exact_zero() and exponent.is_positive() and exponent.digits() > 0 {
     prove every i in 0..8 {
       if rounded.is_exact { rounded.copies[i] == 0.0 }
     }
@@ -138,10 +132,16 @@ pub fn Number.pow(self, exponent: Number, label: Str = "") -> Number uses Random
     power.is_exact = rounded.is_exact
   }
 
-  hides_noise = is_positive and (@is_known_noise or are_signs_hidden(power.copies, self, self))
-  power.set_known_noise(is_sign_lost or hides_noise)
+  power.set_known_noise(is_noisy_power(power.copies, self, exponent))
   power.finish(self, exponent, poorer(self, exponent), label)
 }
+
+// A negative number's powers alternate in sign.
+inline fn is_sign_of_power_lost(base: Number, exponent: Number) -> Bool {
+  exponent.may_skip_periods() and base.copies.any(x => x < 0.0)
+}
+
+fn Number.is_positive(self) -> Bool { @copies.all(x => x > 0.0) }
 
 pub fn Number.ln(self, label: Str = "") -> Number uses RandomBits {
   claim RandomBits.next.calls.size == 1

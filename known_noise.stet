@@ -1,5 +1,7 @@
 // Noise whose copies may agree, such as the size of a number whose copies differ only in sign. The
 // copies can't show that it's noise, so the number remembers. NOTES.md gives the rule.
+//
+// It's called *hidden* only where it ends, in a result or a verdict that isn't known noise itself.
 
 part of doubt
 
@@ -8,9 +10,8 @@ inline fn Draft.set_known_noise(edit self, has_cause: Bool) {
   @is_known_noise = has_cause and not @is_exact and not are_one_infinity_or_nan(@copies)
 }
 
-// A result or a verdict hides known noise if that had a part in it, and it isn't known noise
-// itself. Only a warning can then show it. Any will do, and most noise has one from the step that
-// made it.
+// Once known noise is hidden, only a warning can show that it had a part. Any warning will do, and
+// most noise has one from the step that made it.
 inline fn warn_of_hidden_noise(edit history: Warnings, a: Number, b: Number, label: Str) {
   if has_unwarned_noise(history, a, b) { history.add(:hidden_noise, label) }
 }
@@ -26,8 +27,42 @@ inline fn are_one_infinity_or_nan(values: Copies) -> Bool {
   not first.is_finite() and values.all(x => x.bits() == first.bits())
 }
 
+// The causes of known noise that have several parts.
+
+inline fn is_noisy_sum(a: Number, b: Number) -> Bool {
+  a.stays_noise_with(b) or b.stays_noise_with(a)
+}
+
+inline fn is_noisy_product(products: Copies, a: Number, b: Number) -> Bool {
+  are_signs_merged(products, a, b) or a.is_known_noise or b.is_known_noise
+}
+
+inline fn is_noisy_power(powers: Copies, base: Number, exponent: Number) -> Bool {
+  is_sign_of_power_lost(base, exponent)
+    or (exponent.is_positive() and (base.is_known_noise or are_signs_merged(powers, base, base)))
+}
+
+// A length that's in range may not warn, so it can't end known noise that has no warning yet.
+inline fn is_noisy_length(history: Warnings, a: Number, b: Number) -> Bool {
+  has_unwarned_noise(history, a, b) or a.spoils_length_with(b) or b.spoils_length_with(a)
+}
+
+// This is for `min`, `max` and `choose`. `picks` has what each copy chose, and a number is chosen
+// if any copy chose it.
+inline fn is_noisy_choice(
+  picks: Copies,
+  a: Number,
+  b: Number,
+  is_a_chosen: Bool,
+  is_b_chosen: Bool,
+) -> Bool {
+  are_signs_merged(picks, a, b)
+    or (is_a_chosen and a.stays_noise_with(b))
+    or (is_b_chosen and b.stays_noise_with(a))
+}
+
 // Whether these copies no longer show that the sign of each operand was in doubt.
-inline fn are_signs_hidden(values: Copies, a: Number, b: Number) -> Bool {
+inline fn are_signs_merged(values: Copies, a: Number, b: Number) -> Bool {
   have_both_signs(a.copies) and have_both_signs(b.copies) and not have_both_signs(values)
 }
 
@@ -48,21 +83,7 @@ fn Number.stays_noise_with(self, other: Number) -> Bool {
   @is_known_noise and other.brings_no_digits()
 }
 
-// This is for `min`, `max` and `choose`. `picks` has what each copy chose, and a number is chosen
-// if any copy chose it.
-inline fn is_noisy_choice(
-  picks: Copies,
-  a: Number,
-  b: Number,
-  is_a_chosen: Bool,
-  is_b_chosen: Bool,
-) -> Bool {
-  are_signs_hidden(picks, a, b)
-    or (is_a_chosen and a.stays_noise_with(b))
-    or (is_b_chosen and b.stays_noise_with(a))
-}
-
-// The same goes for a hypotenuse, which also hides that a side's copies differ in sign.
+// The same goes for a hypotenuse, which also merges the signs of a side's copies.
 fn Number.spoils_length_with(self, other: Number) -> Bool {
   (@is_known_noise or have_both_signs(@copies)) and other.brings_no_digits()
 }

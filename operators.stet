@@ -20,8 +20,11 @@ pub fn Number.plus(self, other: Number, label: Str = "") -> Number uses RandomBi
   }
 
   var draft = derive(self, other, arithmetic.sum(@copies, other.copies, RandomBits.next()), label)
-  draft.set_known_noise(@stays_noise_with(other) or other.stays_noise_with(self))
+  draft.set_known_noise(is_noisy_sum(self, other))
 
+  // Other operations warn before `finish`, which only warns of hidden noise if nothing else has. A
+  // cancellation is judged by the finished sum's digits, so it comes after. That's safe, since it's
+  // never severe if a term is noise, and so no sum can call for both warnings.
   var sum = draft.finish(self, other, wider(self, other), label)
   if is_severe_cancellation(self, other, sum) { sum.history.add(:cancellation, label) }
   sum
@@ -31,6 +34,8 @@ pub fn Number.plus(self, other: Number, label: Str = "") -> Number uses RandomBi
 // first test goes by size and not by `digits`, because the terms' copies may have been rounded
 // alike by chance, and then the sum's copies agree however wrong they are.
 fn is_severe_cancellation(a: Number, b: Number, sum: Number) -> Bool {
+  claim if result { not a.is_known_noise and not b.is_known_noise }
+
   if sum.is_exact or not arithmetic.shrinks(a.copies, sum.copies, 10.0) { return false }
   if a.is_noise() or b.is_noise() { return false }
 
@@ -92,8 +97,7 @@ pub fn Number.times(self, other: Number, label: Str = "") -> Number uses RandomB
   // Zero times a number is zero, however doubtful that number is.
   if @is_exact_zero() or other.is_exact_zero() { product.is_exact = rounded.is_exact }
 
-  hides_signs = are_signs_hidden(product.copies, self, other)
-  product.set_known_noise(@is_known_noise or other.is_known_noise or hides_signs)
+  product.set_known_noise(is_noisy_product(product.copies, self, other))
   product.finish(self, other, poorer(self, other), label)
 }
 
@@ -156,6 +160,6 @@ pub fn Number.abs(self) -> Number {
 
   sizes = copies.map(@copies, x => x.abs())
   var size = Draft { copies: sizes, is_exact: @is_exact, history: @history }
-  size.set_known_noise(@is_known_noise or are_signs_hidden(sizes, self, self))
+  size.set_known_noise(@is_known_noise or are_signs_merged(sizes, self, self))
   size.finish_unary(self, "")
 }

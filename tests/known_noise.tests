@@ -16,16 +16,16 @@ fn should_be_known_noise(step: Step, slots: [Number; 6], found: Number) -> Bool 
   }
 
   (a, b) = (slots[step.left], slots[step.right])
-  hides_a = has_both_signs(a) and not has_both_signs(found)
-  hides_both = hides_a and has_both_signs(b)
+  merges_a = has_both_signs(a) and not has_both_signs(found)
+  merges_both = merges_a and has_both_signs(b)
   a_lasts = is_known_noise(a) and "{b}" is "noise" | "0"
   b_lasts = is_known_noise(b) and "{a}" is "noise" | "0"
   match step.operation {
     :negated | :sqrt | :over | :after => is_known_noise(a)
-    :abs => hides_a or is_known_noise(a)
-    :times => hides_both or is_known_noise(a) or is_known_noise(b)
+    :abs => merges_a or is_known_noise(a)
+    :times => merges_both or is_known_noise(a) or is_known_noise(b)
     :pow if a.copies.any(x => x < 0.0) and spans_a_unit(b) => true
-    :pow => b.copies.all(x => x > 0.0) and (hides_a or is_known_noise(a))
+    :pow => b.copies.all(x => x > 0.0) and (merges_a or is_known_noise(a))
     :sin | :cos => spans_a_unit(a)
     :plus | :minus => a_lasts or b_lasts
     :hypot if [a, b].any(side => is_known_noise(side)) and found.warnings().is_empty() => true
@@ -39,7 +39,7 @@ fn should_be_known_noise(step: Step, slots: [Number; 6], found: Number) -> Bool 
     }
     :choose => {
       answer = slots[step.low].less_than(slots[step.high]).answer()
-      hides_both or (a_lasts and answer is not :no) or (b_lasts and answer is not :yes)
+      merges_both or (a_lasts and answer is not :no) or (b_lasts and answer is not :yes)
     }
     :exp | :ln | :atan | :spoil => false
   }

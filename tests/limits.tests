@@ -88,14 +88,15 @@ test "a hypotenuse of noise and a tiny side gets wrong digits too" (seed: u64)
   expect length.report() == "2.77555756156289e-17 (severe cancellation)"
 }
 
-test "a cosine hides that a tie's copies differ in sign" (seed: u64)
+test "a cosine gets wrong digits from copies that differ only in sign" (seed: u64)
     with RandomBits = Seeded(seed) {
   // The truth is 1.
   angle = residual().times(exact((1.0).ldexp(53)))
   expect angle.cos().report() == "0.968912421710645 (severe cancellation)"
 }
 
-test "a cosine hides a fold's noise with no warning" (seed: u64) with RandomBits = Seeded(seed) {
+test "a cosine of a fold's noise gets wrong digits with no warning" (seed: u64)
+    with RandomBits = Seeded(seed) {
   // The truth is 0.999.
   expect tent_map(55).over(exact(4)).cos().report() == "0.968912421710645"
 }
