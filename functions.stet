@@ -105,35 +105,42 @@ pub fn Number.pow(self, exponent: Number, label: Str = "") -> Number uses Random
     result.history.has(Warning { trouble: :function_of_noise, label })
   }
 
-  spec first = elementary.pow(@copies[0], exponent.copies[0])
-  proof rules.only_zeros_can_differ(exponent.copies)
-
-  bits = RandomBits.next()
-  rounded = copies.round(bits, index => elementary.pow(@copies[index], exponent.copies[index]))
-
+  rounded = round_power(self, exponent, RandomBits.next())
   var power = derive(self, exponent, rounded, label)
-  prove if @is_exact
-      and exponent.is_exact
-      and @copies[0] != 0.0
-      and not power.is_exact
-      and @copies[0].pow(exponent.copies[0]).is_finite() {
-    first.below < first.above
-  }
-
   if @is_noise() or is_sign_of_power_lost(self, exponent) {
     power.history.add(:function_of_noise, label)
   }
 
   if @is_exact_zero() and exponent.is_positive() and exponent.digits() > 0 {
-    prove every i in 0..8 {
-      if rounded.is_exact { rounded.copies[i] == 0.0 }
-    }
-
     power.is_exact = rounded.is_exact
   }
 
   power.set_known_noise(is_noisy_power(power.copies, self, exponent))
   power.finish(self, exponent, poorer(self, exponent), label)
+}
+
+// The proof steps here are for `pow`'s claims about exact operands.
+inline fn round_power(base: Number, exponent: Number, bits: u64) -> Rounded {
+  rounded = copies.round(bits, index => elementary.pow(base.copies[index], exponent.copies[index]))
+
+  spec first = elementary.pow(base.copies[0], exponent.copies[0])
+  proof rules.only_zeros_can_differ(exponent.copies)
+  prove if base.is_exact
+      and exponent.is_exact
+      and base.copies[0] != 0.0
+      and not rounded.is_exact
+      and base.copies[0].pow(exponent.copies[0]).is_finite() {
+    first.below < first.above
+  }
+
+  prove if base.is_exact_zero()
+      and exponent.is_positive()
+      and exponent.digits() > 0
+      and rounded.is_exact {
+    every i in 0..8 { rounded.copies[i] == 0.0 }
+  }
+
+  rounded
 }
 
 // A negative number's powers alternate in sign.
@@ -180,11 +187,7 @@ pub fn Number.sin(self, label: Str = "") -> Number uses RandomBits {
     result.digits() == 0
   }
 
-  var sine = @apply(elementary.sin, label)
-  is_angle_lost = @may_skip_periods()
-  if is_angle_lost { sine.history.add(:function_of_noise, label) }
-  sine.set_known_noise(is_angle_lost)
-  sine.finish_unary(self, label)
+  @apply_to_angle(elementary.sin, label)
 }
 
 pub fn Number.cos(self, label: Str = "") -> Number uses RandomBits {
@@ -197,11 +200,7 @@ pub fn Number.cos(self, label: Str = "") -> Number uses RandomBits {
     result.digits() == 0
   }
 
-  var cosine = @apply(elementary.cos, label)
-  is_angle_lost = @may_skip_periods()
-  if is_angle_lost { cosine.history.add(:function_of_noise, label) }
-  cosine.set_known_noise(is_angle_lost)
-  cosine.finish_unary(self, label)
+  @apply_to_angle(elementary.cos, label)
 }
 
 pub fn Number.atan(self, label: Str = "") -> Number uses RandomBits {
@@ -212,6 +211,14 @@ pub fn Number.atan(self, label: Str = "") -> Number uses RandomBits {
   claim result.follows(self, x => x.atan(), 0.0, 0.0)
 
   @apply(elementary.atan, label).finish_unary(self, label)
+}
+
+inline fn Number.apply_to_angle(self, function: pure fn(F64) -> Bracket, label: Str) -> Number {
+  var draft = @apply(function, label)
+  is_angle_lost = @may_skip_periods()
+  if is_angle_lost { draft.history.add(:function_of_noise, label) }
+  draft.set_known_noise(is_angle_lost)
+  draft.finish_unary(self, label)
 }
 
 // To a function that repeats, a number is noise once its units are in doubt, however many digits it
