@@ -8,6 +8,11 @@ import ./rules
 // finite. `position` says where the true result is, from 0 at `below` to 1 at `above`.
 pub data Bracket { below: F64, above: F64, position: F64 }
 
+// Whether a float lies between the ends, as the standard library's answer does for the six
+// functions, unless it's at the end of their range. This is also true of a NaN's bracket, so a
+// first copy that's NaN loads the others' coins in any operation. Saved seeds depend on that.
+pub inline fn Bracket.has_inner_float(self) -> Bool { @below.nextafter(@above) != @above }
+
 // Whether x is an end of the bracket, or the float next to the lower one.
 pub spec fn Bracket.offers(self, x: F64) -> Bool {
   opaque

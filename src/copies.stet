@@ -3,7 +3,26 @@
 // Six copies go up or down on the toss of a coin, so that even the smallest rounding error shows.
 // But coins are biased: if a loop makes the same error each time, those copies all drift the same
 // way, and agree on wrong digits. The other two copies are weighted toward the nearer float, so
-// that they're right on average. They stay behind when the rest drift.
+// that they stay behind when the rest drift. For arithmetic, hypotenuses and decimals, whose
+// brackets know where the truth is, those two are right on average.
+//
+// That isn't so for the six functions in elementary.stet. They only know the standard library's
+// answer, which is their bracket's *inner float*, between its ends. Such a bracket takes three more
+// steps:
+// - `load_coins` makes the tossed copies drift apart if a loop repeats the library's error.
+// - `aim_apart` does the same for the weighted copies, even if the loop's value moves.
+// - `place_inner_float` gives one copy the library's answer.
+//
+// The bits are used as follows, counting from the lowest. Saved seeds depend on all of this.
+//
+//    0 to 5   The coins of copies 0 to 5, where 1 rounds up.
+//    6 to 34  The weight of copy 6.
+//   35 to 63  The weight of copy 7.
+//
+// An inner float also borrows some that are too low in the first weight to sway it.
+//
+//    6 to 8   Which copy takes the inner float.
+//   16 to 21  Which of the six coins follow their loading.
 
 must not panic
 
@@ -12,7 +31,10 @@ import ./rules
 
 pub const copy_count = 8
 const tossed_count = 6
-const weight_bits = 29  // The two weighted copies share the 58 bits that the coins leave.
+const weight_bits = 29
+const first_weight_bit = 6
+const first_inner_bit = 6
+const first_follower_bit = 16
 
 pub type Copies = [F64; copy_count]
 pub type Index = Int where 0 <= it < copy_count
@@ -45,7 +67,7 @@ pub inline fn thresholds(bits: u64) -> [F64; copy_count] {
 
   for index in tossed_count..copy_count {
     weight =
-      (bits >> (tossed_count + (index - tossed_count) * weight_bits)) & ((1 << weight_bits) - 1)
+      (bits >> (first_weight_bit + (index - tossed_count) * weight_bits)) & ((1 << weight_bits) - 1)
     found[index] = (F64(Int(weight)) + 0.5) / F64(1 << weight_bits)
   }
 
@@ -123,59 +145,8 @@ fn choose_copies(bits: u64, brackets: [Bracket; copy_count]) -> Copies {
     first.is_covered_by(result)
   }
 
-  var copies = choose_ends(load_coins(bits, brackets[0]), brackets)
-
-  // If a bracket has a float between its ends, one copy takes that. The bits pick the copy, since
-  // two results would more often be rounded alike if it were always the same one. It needs a twin,
-  // so that no value is lost. If two copies have none, there are three values already.
-  var index = Int((bits >> tossed_count) % copy_count)
-  if not has_twin(copies, index) {
-    index = (index + 1) % copy_count
-    if not has_twin(copies, index) { return copies }
-  }
-
-  ends = brackets[index]
-  inner = ends.below.nextafter(ends.above)
-  if inner != ends.above { copies[index] = inner }
-  copies
-}
-
-// A bracket with a float between its ends doesn't know where the truth is, so the weighted copies
-// can't be right on average. If a loop repeats it, all eight would gather the same error. So each
-// coin is loaded, to fall its own way three times in four, and the copies drift apart about as fast
-// as that error can grow. Which way depends on the value, or else the drifts of two results would
-// cancel in their difference or ratio.
-fn load_coins(bits: u64, ends: Bracket) -> u64 {
-  if ends.below.nextafter(ends.above) == ends.above { return bits }
-
-  // This has a bit for each coin, and they're never all alike. A value's last byte is left out,
-  // since it may change from pass to pass.
-  leanings = 1 + (ends.below.bits() >> 8) % 61
-
-  // About half of the coins follow their leaning. These bits are too low in a weight to sway it.
-  followers = (bits >> 16) % (1 << tossed_count)
-  (bits & ~followers) | (leanings & followers)
-}
-
-// Returns the position that a weighted copy averages to, which is the truth's if that's known.
-//
-// If it isn't, loaded coins aren't enough, since their loadings average out in a loop whose value
-// moves. So one weighted copy aims two thirds of a step farther from zero than the library's
-// answer, and the other as much nearer, which outruns the library's error of about half a step.
-// They go by size so that a loop which negates its value doesn't undo their drift.
-inline fn aim(index: Index, ends: Bracket) -> F64 {
-  if index < tossed_count or not (ends.below.nextafter(ends.above) < ends.above) {
-    return ends.position
-  }
-
-  is_upward = (index == tossed_count) == (ends.above > 0.0)
-  (ends.position + if is_upward { 2.0 } else { 0.0 }) / 3.0
-}
-
-fn has_twin(copies: Copies, index: Index) -> Bool {
-  claim result == any i in 0..copy_count { i != index and copies[i] == copies[index] }
-
-  copies.count(x => x == copies[index]) > 1
+  loaded = if brackets[0].has_inner_float() { load_coins(bits, brackets[0].below) } else { bits }
+  place_inner_float(choose_ends(loaded, brackets), bits, brackets)
 }
 
 fn choose_ends(bits: u64, brackets: [Bracket; copy_count]) -> Copies {
@@ -191,7 +162,13 @@ fn choose_ends(bits: u64, brackets: [Bracket; copy_count]) -> Copies {
   limits = thresholds(bits)
   var copies = [0.0; copy_count]
   for index, ends in brackets {
-    copies[index] = if limits[index] < aim(index, ends) { ends.above } else { ends.below }
+    aim = if index >= tossed_count and ends.has_inner_float() {
+      aim_apart(index, ends)
+    } else {
+      ends.position
+    }
+
+    copies[index] = if limits[index] < aim { ends.above } else { ends.below }
   }
 
   // Copies that all land on one float have forgotten their error, and exact steps could then
@@ -202,6 +179,57 @@ fn choose_ends(bits: u64, brackets: [Bracket; copy_count]) -> Copies {
   }
 
   copies
+}
+
+// If a loop repeats the library's error, all eight copies would gather it alike. So each coin is
+// loaded, to fall its own way three times in four, and the copies drift apart about as fast as that
+// error can grow. Which way depends on the value, or else the drifts of two results would cancel in
+// their difference or ratio.
+fn load_coins(bits: u64, value: F64) -> u64 {
+  // This has a bit for each coin, and they're never all alike. A value's last byte is left out,
+  // since it may change from pass to pass.
+  leanings = 1 + (value.bits() >> 8) % 61
+
+  // About half of the coins follow their leaning.
+  followers = (bits >> first_follower_bit) % (1 << tossed_count)
+  (bits & ~followers) | (leanings & followers)
+}
+
+// Returns the position that a weighted copy averages to.
+//
+// Loaded coins aren't enough, since their loadings average out in a loop whose value moves. So one
+// weighted copy aims two thirds of a step farther from zero than the library's answer, and the
+// other as much nearer, which outruns the library's error of about half a step. They go by size so
+// that a loop which negates its value doesn't undo their drift.
+inline fn aim_apart(index: Index, ends: Bracket) -> F64 {
+  is_upward = (index == tossed_count) == (ends.above > 0.0)
+  (ends.position + if is_upward { 2.0 } else { 0.0 }) / 3.0
+}
+
+// Gives one copy its bracket's inner float, if that has one. The bits pick the copy, since two
+// results would more often be rounded alike if it were always the same one.
+inline fn place_inner_float(
+  take copies: Copies,
+  bits: u64,
+  brackets: [Bracket; copy_count],
+) -> Copies {
+  // The copy needs a twin, so that no value is lost. If two copies have none, there are three
+  // values already.
+  var index = Int((bits >> first_inner_bit) % copy_count)
+  if not has_twin(copies, index) {
+    index = (index + 1) % copy_count
+    if not has_twin(copies, index) { return copies }
+  }
+
+  ends = brackets[index]
+  if ends.has_inner_float() { copies[index] = ends.below.nextafter(ends.above) }
+  copies
+}
+
+fn has_twin(copies: Copies, index: Index) -> Bool {
+  claim result == any i in 0..copy_count { i != index and copies[i] == copies[index] }
+
+  copies.count(x => x == copies[index]) > 1
 }
 
 pub inline fn are_all_equal(copies: Copies) -> Bool {

@@ -1,7 +1,8 @@
 // A caller who has saved a seed expects it to give the same results after an upgrade.
-import doubt { Number, RandomBits, Seeded, exact, parse }
+import doubt { Number, RandomBits, Seeded, exact, parse, with_copies }
 import random
 import ./calculations { Operation, random_step }
+import ./fixed_bits { FixedBits }
 import ./samples { residual }
 
 with RandomBits = Seeded(1)
@@ -43,4 +44,13 @@ test "drawn calculations give the digits and reports that were recorded" {
     number => "{number.digits()} {number.report()}".bytes.map(byte => u64(byte)),
   )
   expect digest == 2874992049187006540
+}
+
+test "a first copy that's NaN loads the others' coins"
+    with RandomBits = FixedBits { bits: u64.max_value() } {
+  // Unloaded, all five of these coins would round up.
+  var values = [1.0; 8]
+  values[0] = F64.nan()
+  total = with_copies(values).plus(exact(1e-30))
+  expect total.copies[1..6].map(x => x > 1.0) == [false, false, true, false, true]
 }
