@@ -81,16 +81,20 @@ inline fn extreme(a: Number, b: Number, wanted: Extreme) -> Number {
     return Number { ..b, history: warnings_of_firm_call(a, b, "") }
   }
 
+  is_split = is_a_chosen and is_b_chosen
+  source = if is_split { wider(a, b) } else if is_a_chosen { a } else { b }
   var found = Draft {
-    copies: wanted.settle(a.copies, a.extent, b.copies, b.extent),
+    copies: if is_split {
+      wanted.settle(a.copies, a.extent, b.copies, b.extent)
+    } else {
+      source.copies
+    },
     is_exact: (a.is_exact or not is_a_chosen) and (b.is_exact or not is_b_chosen),
     history: a.history.union(b.history),
   }
 
   winners = wanted.winners(a.copies, b.copies)
   found.set_known_noise(is_noisy_choice(winners, a, b, is_a_chosen, is_b_chosen))
-
-  source = if not is_b_chosen { a } else if not is_a_chosen { b } else { wider(a, b) }
   found.finish(a, b, source, "")
 }
 
@@ -125,21 +129,17 @@ inline fn Extreme.chooses(self, a: Copies, b: Copies) -> Bool {
   false
 }
 
-// Returns the result's copies. They're the winners, except in a close call. That's where some copy
-// chooses each number, and neither has a NaN or copies that are all equal.
+// Returns the result's copies when some copy chooses each number. That's a close call, unless one
+// of them has a NaN, or copies that are all equal.
 inline fn Extreme.settle(self, a: Copies, a_extent: Extent, b: Copies, b_extent: Extent) -> Copies {
-  proved require a_extent.fits(a), b_extent.fits(b)
+  proved require a_extent.fits(a), b_extent.fits(b), @chooses(a, b), @chooses(b, a)
 
   claim every found: Extent {
     if found.fits(result) { @keeps_doubt(found, a_extent, b_extent) }
   }
 
   claim every i in 0..copy_count { a.has(result[i]) or b.has(result[i]) or result[i].is_nan() }
-  claim (a_extent.has_width() and b_extent.has_width() and @chooses(a, b) and @chooses(b, a))
-    or identical(result, @winners(a, b))
-
-  if not @chooses(b, a) { return a }
-  if not @chooses(a, b) { return b }
+  claim (a_extent.has_width() and b_extent.has_width()) or identical(result, @winners(a, b))
 
   // A number whose copies are all equal may be a bound, which every copy has to respect.
   winners = @winners(a, b)
