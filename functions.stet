@@ -119,10 +119,17 @@ pub fn Number.pow(self, exponent: Number, label: Str = "") -> Number uses Random
   power.finish(self, exponent, poorer(self, exponent), label)
 }
 
-// The proof steps here are for `pow`'s claims about exact operands.
 inline fn round_power(base: Number, exponent: Number, bits: u64) -> Rounded {
+  claim if base.is_exact_zero()
+      and exponent.is_positive()
+      and exponent.digits() > 0
+      and result.is_exact {
+    every i in 0..8 { result.copies[i] == 0.0 }
+  }
+
   rounded = copies.round(bits, index => elementary.pow(base.copies[index], exponent.copies[index]))
 
+  // Exact operands give every copy one bracket, so if any copy was rounded, the first was.
   spec first = elementary.pow(base.copies[0], exponent.copies[0])
   proof rules.only_zeros_can_differ(exponent.copies)
   prove if base.is_exact
@@ -131,13 +138,6 @@ inline fn round_power(base: Number, exponent: Number, bits: u64) -> Rounded {
       and not rounded.is_exact
       and base.copies[0].pow(exponent.copies[0]).is_finite() {
     first.below < first.above
-  }
-
-  prove if base.is_exact_zero()
-      and exponent.is_positive()
-      and exponent.digits() > 0
-      and rounded.is_exact {
-    every i in 0..8 { rounded.copies[i] == 0.0 }
   }
 
   rounded

@@ -133,7 +133,7 @@ pub fn Number.over(self, divisor: Number, label: Str = "") -> Number uses Random
 }
 
 pub fn Number.negated(self) -> Number {
-  claim result.has_source(self, "")
+  claim identical(result.places, @places)
   claim adds_no_warnings(result.history, @history, @history)
   claim result.remembers_noise_of(self)
   claim every i in 0..8 { identical(result.copies[i], -@copies[i]) }
