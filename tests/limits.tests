@@ -1,6 +1,6 @@
 // Keeps README.md true where it says how the method can be wrong.
 import doubt { Number, RandomBits, Seeded, exact, parse }
-import ./samples { extremes_of, residual, tent_map }
+import ./samples { extremes_of, gap, residual, tent_map }
 
 const seed_count = 100_000
 
@@ -39,6 +39,24 @@ test "two exponentials are rounded alike on about 1 seed in 250" {
   check_rate(250, "0.00544200384676374", seed => with RandomBits = Seeded(seed) {
     exact(1.002).exp().minus(exact(1).exp())
   })
+}
+
+test "the roundings of a product or a sum offset each other on about 1 seed in 360" {
+  check_rate(
+    360,
+    "9.99999999990898e-11 (severe cancellation)",
+    seed => with RandomBits = Seeded(seed) {
+      gap(label: "").times(gap(label: "")) catch _ { panic("both are decimals") }
+    },
+  )
+
+  check_rate(
+    360,
+    "0.0000199999999999090 (severe cancellation)",
+    seed => with RandomBits = Seeded(seed) {
+      gap(label: "").plus(gap(label: "")) catch _ { panic("both are decimals") }
+    },
+  )
 }
 
 test "known noise gets wrong digits from a number that has digits" (seed: u64) {
