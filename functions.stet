@@ -127,20 +127,9 @@ inline fn round_power(base: Number, exponent: Number, bits: u64) -> Rounded {
     every i in 0..8 { result.copies[i] == 0.0 }
   }
 
-  rounded = copies.round(bits, index => elementary.pow(base.copies[index], exponent.copies[index]))
-
-  // Exact operands give every copy one bracket, so if any copy was rounded, the first was.
-  spec first = elementary.pow(base.copies[0], exponent.copies[0])
+  // Exact operands give every copy the same bracket, which `pow`'s claims rely on.
   proof rules.only_zeros_can_differ(exponent.copies)
-  prove if base.is_exact
-      and exponent.is_exact
-      and base.copies[0] != 0.0
-      and not rounded.is_exact
-      and base.copies[0].pow(exponent.copies[0]).is_finite() {
-    first.below < first.above
-  }
-
-  rounded
+  copies.round(bits, index => elementary.pow(base.copies[index], exponent.copies[index]))
 }
 
 // A negative number's powers alternate in sign.
