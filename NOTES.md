@@ -78,7 +78,7 @@ README.md explains the terms, and gives the rules that aren't here.
   mirrors this.
 
 ### Warnings
-A warning is listed once for each kind and label. The kinds are raised as follows:
+A warning is listed once for each kind and label. Besides `unstable_comparison` (rule 4), the kinds are:
 - `cancellation`: an inexact sum or difference of two numbers that aren't noise has a copy under
   1/10,000 of its first term's, or has one under a tenth of it and is noise.
 - `division_by_noise`, `product_of_noise`: the divisor is noise, or both factors are.

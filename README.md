@@ -148,7 +148,8 @@ far nearer to zero than any copy is.
 
 **A running maximum kept by `choose` loses its doubt,** unlike one kept by `max`, since each copy keeps
 its own highest rounding. Read the decimal 100.37 51 times, and let each `reading.greater_than(kept)`
-choose between the two. The result minus 100 reports `0.370000000000005 (unstable comparison)`, for 0.37.
+choose between the two. On every seed, the result minus 100 reports
+`0.370000000000005 (unstable comparison)`, for 0.37.
 
 **Noise can come back as wrong digits,** on every seed. Add the floats 0.1 and 0.2, and take both away
 again. The result `d` has a severe cancellation, and each of its copies is 2.8e-17 or -2.8e-17. The
@@ -205,8 +206,8 @@ Each rule in the lists below is proved for any operands and any bits. NOTES.md h
 such as just what raises each warning.
 
 **No proof says that a rounded number's digits are the true ones.** That's only tested, as are how many
-digits it has, all printed text, and the examples above. The rates of coinciding copies are tested on
-100,000 seeds.
+digits it has and all printed text. Each kind of wrong answer above has a test, on 100,000 seeds for the
+table of rates. Other tests check that a seed still gives the results that were recorded for it.
 
 No index or sum in the package's own code can panic. It has seven explicit panics, in reading and
 writing decimals, for cases that should be impossible. The compiler checks that an operation has no

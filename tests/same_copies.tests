@@ -54,3 +54,11 @@ test "a first copy that's NaN loads the others' coins"
   total = with_copies(values).plus(exact(1e-30))
   expect total.copies[1..6].map(x => x > 1.0) == [false, false, true, false, true]
 }
+
+test "README.md's first example gives what it shows" with RandomBits = Seeded(42) {
+  third = exact(1).over(exact(3))
+  expect "{third}" == "0.333333333333333"
+  expect third.minus(parse("0.3333333333"), "gap").sqrt().report()
+    == "0.00000577350 (severe cancellation in gap)"
+  expect parse("0.1").plus(parse("0.2")).greater_than(parse("0.3")).answer() == :unstable
+}
